@@ -1,0 +1,150 @@
+// Her mind: what she has felt, what she has been told, and how she chooses. This file doesn't
+// import the plot, so she can't know how anything turns out until she has lived it.
+import ./habits { Habit, Kind, Options, Outcome, Pick }
+
+pub data Memory { outcome: Outcome, age: Int }
+
+pub table Verdict | credit: Int {
+  helped          | 1
+  unclear         | 0
+  misled          | -1
+}
+
+pub data Advice { habit: Habit, verdict: Verdict, age: Int }
+
+// How a piece of advice looks to her afterward. She only sees the result of what she did, so advice
+// that she passed over looks good if she came to grief, and needless if she didn't.
+pub table verdict(was_followed: Bool, outcome: Outcome) -> Verdict {
+  true  | :well  => :helped
+  true  | :badly => :misled
+  false | :well  => :misled
+  false | :badly => :helped
+  _     | :so_so => :unclear
+}
+
+pub type Mind {
+  pub readonly memories: Map<Habit, Memory> = Map(),
+  pub readonly advice: List<Advice> = [],
+}
+
+pub fn Mind.new() -> Mind {
+  claim result.memories.size == 0 and result.advice.is_empty()
+
+  Mind {}
+}
+
+// She keeps the first time that she felt each habit's result.
+pub fn Mind.feel(edit self, habit: Habit, memory: Memory) {
+  claim @memories.get(habit) == some((old @memories).get(habit) else memory)
+  claim every other: Habit {
+    other == habit or @memories.get(other) == (old @memories).get(other)
+  }
+
+  claim @advice == old @advice
+
+  if not @memories.has(habit) { @memories[habit] = memory }
+}
+
+pub fn Mind.hear(edit self, advice: Advice) {
+  claim @advice == old @advice + [advice]
+  claim identical(@memories, old @memories)
+
+  @advice.push(advice)
+}
+
+pub fn Mind.felt(self, habit: Habit) -> Outcome? { @memories.get(habit)?.outcome }
+
+// Her judgment in a kind is the habits whose results she has felt, in the order that she met them.
+pub fn Mind.judgment(self, kind: Kind) -> List<Habit> {
+  claim every habit: Habit {
+    result.has(habit) == (habit.kind == kind and @memories.has(habit))
+  }
+
+  @memories.keys().filter(habit => habit.kind == kind)
+}
+
+pub fn Mind.advice_on(self, kind: Kind) -> List<Advice> {
+  @advice.filter(advice => advice.habit.kind == kind)
+}
+
+// The times that your advice in this kind has helped, less the times that it has misled.
+pub fn Mind.trust(self, kind: Kind) -> Int {
+  @count_advice(kind, :helped) - @count_advice(kind, :misled)
+}
+
+fn Mind.count_advice(self, kind: Kind, wanted: Verdict) -> Size {
+  @advice.count(advice => advice.habit.kind == kind and advice.verdict == wanted)
+}
+
+pub fn Mind.asks_for_help(self, kind: Kind) -> Bool {
+  claim result
+    == (@advice.count(a => a.habit.kind == kind and a.verdict == :helped)
+      > @advice.count(a => a.habit.kind == kind and a.verdict == :misled))
+
+  // She never turns to someone whose advice has never helped.
+  claim if result {
+    any advice in @advice { advice.verdict == :helped }
+  }
+
+  @trust(kind) > 0
+}
+
+table weight_of_memory(felt: Outcome?) -> Int {
+  some(:well)  => 6
+  none         => 0
+  some(:so_so) => -3
+  some(:badly) => -9
+}
+
+// Even at its strongest, your word weighs less than a result that she has felt go well or badly.
+fn Mind.weight_of_advice(self, habit: Habit, advised: Habit?) -> Int {
+  trust = @trust(habit.kind)
+  if trust < 0 { return 0 }
+  if advised == habit {
+    return if trust > 0 { 5 } else { 2 }
+  }
+
+  if @advice.any(advice => advice.habit == habit) { 1 } else { 0 }
+}
+
+// How strongly she is drawn to a habit, given what you have just advised.
+pub fn Mind.pull(self, habit: Habit, advised: Habit?) -> Int {
+  weight_of_memory(@felt(habit)) + @weight_of_advice(habit, advised)
+}
+
+// She takes the option that pulls hardest. In a tie she takes the first, which is nearest to hand.
+pub fn Mind.decide(self, options: Options, advised: Habit?) -> Pick {
+  claim every other in 0..3 {
+    @pull(options[other], advised) <= @pull(options[result], advised)
+  }
+
+  claim every earlier in 0..result {
+    @pull(options[earlier], advised) < @pull(options[result], advised)
+  }
+
+  // Whatever you say, she doesn't repeat a mistake that she has felt while there's another way.
+  claim if @felt(options[result]) == :badly {
+    every habit in options { @felt(habit) == :badly }
+  }
+
+  // Nor can she be talked out of something that she has felt go well.
+  claim if (any habit in options { @felt(habit) == :well }) { @felt(options[result]) == :well }
+
+  first = @pull(options[0], advised)
+  second = @pull(options[1], advised)
+  third = @pull(options[2], advised)
+  if first >= second and first >= third { 0 } else if second >= third { 1 } else { 2 }
+}
+
+// Two daughters who have felt the same about these options and heard the same advice choose alike,
+// whatever else has happened to them.
+pub proof fn only_experience_and_advice_count(
+  one: Mind,
+  other: Mind,
+  options: Options,
+  advised: Habit?,
+) {
+  require every habit in options { one.felt(habit) == other.felt(habit) }
+  require one.advice == other.advice
+  claim one.decide(options, advised) == other.decide(options, advised)
+}
