@@ -1,0 +1,239 @@
+// One childhood, and the moves that take it from the first scene to the last. `play` is the only
+// way to change a Game, so its claims hold for everything that the page can do.
+import json { Json }
+import ./custody { Custody }
+import ./habits { Habit, Kind, Outcome, Pick }
+import ./mind { Advice, Memory, Mind, verdict }
+import ./plot { Scene, outcome_of }
+
+pub type Move =
+  | choose(Pick)
+  | advise(Pick)
+  | stay_quiet
+  | step_in
+  | let_her_feel_it
+  | hand_over(Kind)
+  | turn_page
+  | time_passes  // The clock makes this move, and only in the last chapter.
+
+pub Move is Json
+
+pub type Role = chose | advised(Pick) | stayed_quiet
+
+// What happened in one scene.
+pub data Turn { scene: Scene, role: Role, pick: Pick, was_rescued: Bool = false }
+
+pub fn Turn.habit(self) -> Habit { @scene.options[@pick] }
+pub fn Turn.outcome(self) -> Outcome { outcome_of(@habit()) }
+
+// A result is hers to feel only if the choice was hers and nobody put it right for her.
+pub fn Turn.was_felt(self) -> Bool { @role != :chose and not @was_rescued }
+
+pub fn Turn.advice(self) -> Advice? {
+  :advised(advised) = @role else return none
+  Advice {
+    habit: @scene.options[advised],
+    verdict: verdict(advised == @pick, @outcome()),
+    age: @scene.age,
+  }
+}
+
+// Pointing her to the best option never costs you her trust, and pointing her to the worst never
+// earns it.
+pub proof fn advice_is_judged_fairly(turn: Turn) {
+  claim if turn.advice() is some(advice) and outcome_of(advice.habit) == :well {
+    advice.verdict != :misled
+  }
+
+  claim if turn.advice() is some(advice) and outcome_of(advice.habit) == :badly {
+    advice.verdict != :helped
+  }
+}
+
+pub type Stage =
+  | deciding
+  | wobbling(Turn)  // Her choice is going badly, and you could still step in.
+  | settled(Turn)
+  | by_the_phone
+  | last_word
+  | over
+
+pub type Game {
+  pub readonly scene: Scene,
+  pub readonly stage: Stage,
+  pub readonly custody: Custody,
+  pub readonly mind: Mind,
+  pub readonly turns: List<Turn>,
+}
+  // She has each kind by its due age, whether you handed it across or not.
+  claim every kind: Kind {
+    if @scene.age >= kind.due_age { @custody.is_hers(kind) }
+  }
+  claim if @stage is :wobbling(turn) {
+    turn.scene == @scene and turn.was_felt() and not @custody.is_hers(@scene.kind())
+  }
+  claim if @stage is :by_the_phone | :last_word | :over { @scene == :kitchen }
+
+pub fn Game.new() -> Game {
+  claim result.mind.memories.size == 0 and result.mind.advice.is_empty()
+  claim every kind: Kind { not result.custody.is_hers(kind) }
+
+  Game { scene: :socks, stage: :deciding, custody: Custody(), mind: Mind(), turns: [] }
+}
+
+pub fn Game.is_last_chapter(self) -> Bool { @scene.chapter == :last }
+pub fn Game.is_hers(self) -> Bool { @custody.is_hers(@scene.kind()) }
+
+// What she'll do if you say nothing.
+pub fn Game.leaning(self) -> Pick { @mind.decide(@scene.options, none) }
+
+pub fn Game.is_asking(self) -> Bool { @allows(:stay_quiet) and @mind.asks_for_help(@scene.kind()) }
+
+pub fn Game.allows(self, move: Move) -> Bool {
+  // You can't choose for her or step in once the kind is hers.
+  claim if result and move is :choose(_) | :step_in { not @custody.is_hers(@scene.kind()) }
+
+  // In the last chapter there's nothing that you can do.
+  claim if result and @scene.chapter == :last { move == :time_passes }
+
+  if @is_last_chapter() { return move == :time_passes and @stage != :over }
+  match move {
+    :choose(_) => @stage == :deciding and not @is_hers()
+    :advise(_) | :stay_quiet => @stage == :deciding
+    :step_in | :let_her_feel_it => @stage is :wobbling(_)
+    :hand_over(kind) => @stage is not :wobbling(_) and not @custody.is_hers(kind)
+    :turn_page => @stage is :settled(_)
+    :time_passes => false
+  }
+}
+
+pub proof fn is_never_stuck(game: Game) {
+  claim game.stage == :over
+    or game.allows(:stay_quiet)
+    or game.allows(:let_her_feel_it)
+    or game.allows(:turn_page)
+    or game.allows(:time_passes)
+}
+
+// Returns false, and changes nothing, if the move isn't allowed now.
+pub fn Game.play(edit self, move: Move) -> Bool {
+  claim result == old @allows(move)
+  claim if not result { identical(self, old self) }
+
+  // Nothing that she has claimed ever comes back.
+  claim every kind: Kind {
+    if old @custody.is_hers(kind) { @custody.handover(kind) == old @custody.handover(kind) }
+  }
+
+  claim if result and move is :hand_over(kind) { @custody.is_hers(kind) }
+
+  // She learns about a habit only by choosing it herself and being left with what came of it.
+  claim every habit: Habit {
+    if @mind.felt(habit) != old @mind.felt(habit) {
+      old @mind.felt(habit) is none
+        and move is not :choose(_)
+        and move != :step_in
+        and @stage is :settled(turn)
+        and turn.habit() == habit
+        and turn.was_felt()
+        and @mind.felt(habit) == some(outcome_of(habit))
+    }
+  }
+
+  // And she always does learn from that.
+  claim if old @stage is not :settled(_) and @stage is :settled(turn) and turn.was_felt() {
+    @mind.memories.has(turn.habit())
+  }
+
+  // Unless you choose for her, the pick comes from her mind alone.
+  claim if result and old @stage == :deciding and @stage is :wobbling(turn) | :settled(turn) {
+    turn.scene == old @scene
+      and turn.pick == match move {
+        :choose(pick) => pick
+        :advise(pick) => old @mind.decide(@scene.options, @scene.options[pick])
+        else => old @mind.decide(@scene.options, none)
+      }
+  }
+
+  // The advice that she remembers is the advice that you gave, judged by what happened next.
+  claim if result and move is :advise(pick) {
+    @stage is :wobbling(turn) | :settled(turn)
+      and @mind.advice
+        == old @mind.advice + [
+          Advice {
+            habit: @scene.options[pick],
+            verdict: verdict(pick == turn.pick, outcome_of(@scene.options[turn.pick])),
+            age: @scene.age,
+          },
+        ]
+  } else {
+    @mind.advice == old @mind.advice
+  }
+
+  if not @allows(move) { return false }
+  match move {
+    :choose(pick) => @choose_for_her(pick)
+    :advise(pick) => @leave_to_her(pick)
+    :stay_quiet => @leave_to_her(none)
+    :step_in => @end_wobble(true)
+    :let_her_feel_it => @end_wobble(false)
+    :hand_over(kind) => @custody.hand_over(kind, @scene.age)
+    :turn_page => @open_next_scene()
+    :time_passes => @pass_time()
+  }
+
+  true
+}
+
+fn Game.choose_for_her(edit self, pick: Pick) {
+  @custody.note_choice_for_her(@scene.kind())
+  @settle(Turn { scene: @scene, role: :chose, pick })
+}
+
+fn Game.leave_to_her(edit self, advised: Pick?) {
+  role: Role = if advised is some(pick) { :advised(pick) } else { :stayed_quiet }
+  her_pick = @mind.decide(@scene.options, advised.map(pick => @scene.options[pick]))
+  turn = Turn { scene: @scene, role, pick: her_pick }
+  if turn.advice() is some(advice) { @mind.hear(advice) }
+  if turn.outcome() == :badly and not @is_hers() { @stage = :wobbling(turn) } else { @settle(turn) }
+}
+
+fn Game.end_wobble(edit self, was_rescued: Bool) {
+  if @stage is :wobbling(turn) { @settle(Turn { ..turn, was_rescued }) }
+}
+
+fn Game.settle(edit self, turn: Turn) {
+  if turn.was_felt() {
+    @mind.feel(turn.habit(), Memory { outcome: turn.outcome(), age: @scene.age })
+  }
+
+  @turns.push(turn)
+  @stage = :settled(turn)
+}
+
+fn Game.open_next_scene(edit self) {
+  if @scene.next() is some(next) {
+    @scene = next
+    @stage = :deciding
+    @custody.grow_to(next.age)
+  } else {
+    @stage = :by_the_phone
+  }
+}
+
+fn Game.pass_time(edit self) {
+  match @stage {
+    :deciding => @leave_to_her(none)
+    :settled(_) => @open_next_scene()
+    :by_the_phone => @stage = :last_word
+    :last_word => @stage = :over
+    :wobbling(_) | :over => {}
+  }
+}
+
+// Only the moves are saved, so even a save that has been edited by hand keeps the rules.
+pub fn replay(moves: [Move]) -> Game {
+  var game = Game()
+  for move in moves { _ = game.play(move) }
+  game
+}

@@ -1,0 +1,48 @@
+import ./parents { Parent }
+
+fn whole_game(parent: Parent) -> Game { replay(parent.moves_until(game => game.stage == :over)) }
+
+fn ages_at_handover(game: Game) -> List<Int> {
+  Kind.all.filter_map(kind => game.custody.handover(kind)?.age)
+}
+
+test "she learns from cold feet only if she chose the socks and you left her with them" {
+  expect replay([:stay_quiet, :let_her_feel_it]).mind.judgment(:clothes) == [:ignoring_weather]
+  expect replay([:stay_quiet, :step_in]).mind.judgment(:clothes).is_empty()
+  expect replay([:choose(0)]).mind.judgment(:clothes).is_empty()
+  expect replay([:advise(2)]).mind.judgment(:clothes) == [:dressing_for_it]
+}
+
+test "once a kind is hers you can't choose in it, or rescue her" {
+  var game = replay([:hand_over(:clothes)])
+  expect not game.play(:choose(2)) and not game.play(:hand_over(:clothes))
+  expect game.play(:stay_quiet) and not game.play(:step_in)
+  expect game.mind.felt(:ignoring_weather) == :badly
+}
+
+test "the socks at three decide the hike at eleven" {
+  expect replay(Parent.quiet.moves_until(game => game.scene == :hike)).leaning() == 1
+  expect replay(Parent.rescuer.moves_until(game => game.scene == :hike)).leaning() == 0
+}
+
+test "she takes everything in the end, and sooner from a parent who always chooses" {
+  expect ages_at_handover(whole_game(:quiet)) == [9, 11, 13, 15, 17]
+  expect ages_at_handover(whole_game(:controlling)) == [7, 9, 9, 11, 13]
+}
+
+test "any moves at all leave a game that can be finished, by its rules" (
+  moves: List<Move>,
+  parent: Parent,
+) {
+  var game = Game(), unplayed = moves.reversed()
+  while game.stage != :over {
+    if unplayed.pop() is some(move) { _ = game.play(move) }
+    if game.stage != :over { expect game.play(parent.next_move(game)) }
+  }
+
+  expect game.turns.map(turn => turn.scene) == Scene.all
+  for habit in Habit.all {
+    was_felt = game.turns.any(turn => turn.habit() == habit and turn.was_felt())
+    expect game.mind.memories.has(habit) == was_felt
+  }
+}

@@ -1,0 +1,44 @@
+// Ways of playing a whole childhood, for other tests to use.
+import ./game { Game, Move }
+import ./habits { Outcome, Pick }
+import ./plot { outcome_of }
+
+// A wise parent always advises the best option, and a patient one does so only in the second
+// chapter. A rescuer stays quiet, but steps in whenever that's possible.
+pub type Parent = quiet | controlling | wise | foolish | patient | rescuer
+
+fn option_going(game: Game, outcome: Outcome) -> Pick {
+  found = game.scene.options.find_where(habit => outcome_of(habit) == outcome)
+  Pick.of(found else 3) else panic("every scene has each outcome")
+}
+
+fn Parent.decision(self, game: Game) -> Move {
+  best = option_going(game, :well)
+  match self {
+    :controlling if not game.is_hers() => :choose(best)
+    :wise => :advise(best)
+    :patient if game.scene.chapter == :second => :advise(best)
+    :foolish => :advise(option_going(game, :badly))
+    else => :stay_quiet
+  }
+}
+
+pub fn Parent.next_move(self, game: Game) -> Move {
+  if game.is_last_chapter() { return :time_passes }
+  match game.stage {
+    :deciding => @decision(game)
+    :wobbling(_) => if self == :rescuer { :step_in } else { :let_her_feel_it }
+    else => :turn_page
+  }
+}
+
+pub fn Parent.moves_until(self, is_done: fn(Game) -> Bool) -> List<Move> {
+  var game = Game(), moves = List<Move>()
+  while not is_done(game) {
+    move = @next_move(game)
+    if not game.play(move) { panic("the parent made a move that isn't allowed") }
+    moves.push(move)
+  }
+
+  moves
+}
