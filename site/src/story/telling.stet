@@ -1,7 +1,10 @@
 // The words for each scene.
 import ../rules/plot { Scene }
 import ./first_chapter
+import ./fourth_chapter
+import ./last_chapter
 import ./second_chapter
+import ./third_chapter
 
 pub data Option { label: Text, result: Text }
 pub data Rescue { offer: Text, result: Text }
@@ -16,7 +19,7 @@ pub data Telling {
   rescue: Rescue? = none,
 }
 
-pub fn telling(scene: Scene) -> Telling? {
+pub fn telling(scene: Scene) -> Telling {
   match scene {
     :socks => first_chapter.socks
     :park => first_chapter.park
@@ -28,6 +31,20 @@ pub fn telling(scene: Scene) -> Telling? {
     :skates => second_chapter.skates
     :volcano => second_chapter.volcano
     :clubs => second_chapter.clubs
-    else => none
+    :lunch => third_chapter.lunch
+    :hike => third_chapter.hike
+    :pool => third_chapter.pool
+    :birthday => third_chapter.birthday
+    :project => third_chapter.project
+    :dance => fourth_chapter.dance
+    :drums => fourth_chapter.drums
+    :party => fourth_chapter.party
+    :quarrel => fourth_chapter.quarrel
+    :exam => fourth_chapter.exam
+    :sleet => last_chapter.sleet
+    :tram => last_chapter.tram
+    :wheel => last_chapter.wheel
+    :shifts => last_chapter.shifts
+    :kitchen => last_chapter.kitchen
   }
 }
