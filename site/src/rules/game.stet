@@ -5,6 +5,7 @@ import ./custody { Custody }
 import ./habits { Habit, Kind, Outcome, Pick }
 import ./mind { Advice, Memory, Mind, verdict }
 import ./plot { Scene, outcome_of }
+import ./reasons { Reason, reason }
 
 pub type Move =
   | choose(Pick)
@@ -20,8 +21,14 @@ pub Move is Json
 
 pub type Role = chose | advised(Pick) | stayed_quiet
 
-// What happened in one scene.
-pub data Turn { scene: Scene, role: Role, pick: Pick, was_rescued: Bool = false }
+// What happened in one scene. There's no reason if you chose for her.
+pub data Turn {
+  scene: Scene,
+  role: Role,
+  pick: Pick,
+  reason: Reason? = none,
+  was_rescued: Bool = false,
+}
 
 pub fn Turn.habit(self) -> Habit { @scene.options[@pick] }
 pub fn Turn.outcome(self) -> Outcome { outcome_of(@habit()) }
@@ -192,8 +199,14 @@ fn Game.choose_for_her(edit self, pick: Pick) {
 
 fn Game.leave_to_her(edit self, advised: Pick?) {
   role: Role = if advised is some(pick) { :advised(pick) } else { :stayed_quiet }
-  her_pick = @mind.decide(@scene.options, advised.map(pick => @scene.options[pick]))
-  turn = Turn { scene: @scene, role, pick: her_pick }
+  advised_habit = advised.map(pick => @scene.options[pick])
+  turn = Turn {
+    scene: @scene,
+    role,
+    pick: @mind.decide(@scene.options, advised_habit),
+    reason: reason(@mind, @scene.options, advised_habit),
+  }
+
   if turn.advice() is some(advice) { @mind.hear(advice) }
   if turn.outcome() == :badly and not @is_hers() { @stage = :wobbling(turn) } else { @settle(turn) }
 }

@@ -1,0 +1,35 @@
+// Why she chose as she did, so that the page can show her thinking.
+import ./habits { Habit, Options }
+import ./mind { Mind }
+
+pub type Reason =
+  | went_well(Habit)
+  | your_advice
+  | your_old_advice
+  | steering_clear(Habit)
+  | nearest_to_hand
+  | not_listening
+
+pub fn reason(mind: Mind, options: Options, advised: Habit?) -> Reason {
+  // She never cites a memory that she doesn't have, or advice that she wasn't given.
+  claim if result is :went_well(habit) { mind.felt(habit) == :well }
+  claim if result is :steering_clear(habit) { mind.felt(habit) is some(:badly | :so_so) }
+  claim if result == :your_advice { advised == options[mind.decide(options, advised)] }
+  claim if result == :your_old_advice {
+    any advice in mind.advice { advice.habit == options[mind.decide(options, advised)] }
+  }
+
+  picked = options[mind.decide(options, advised)]
+  is_listening = mind.trust(picked.kind) >= 0
+  if mind.felt(picked) == :well { return :went_well(picked) }
+  if advised is some(habit) {
+    if not is_listening { return :not_listening }
+    if habit == picked { return :your_advice }
+    if has_soured(mind, habit) { return :steering_clear(habit) }
+  }
+
+  if is_listening and mind.advice.any(advice => advice.habit == picked) { return :your_old_advice }
+  if has_soured(mind, options[0]) { :steering_clear(options[0]) } else { :nearest_to_hand }
+}
+
+fn has_soured(mind: Mind, habit: Habit) -> Bool { mind.felt(habit) is some(:badly | :so_so) }
