@@ -1,0 +1,71 @@
+// The sentences that say what she's thinking, and what a scene has changed.
+import ../rules/game { Game, Turn }
+import ../rules/habits { Habit, Outcome, Pick }
+import ../rules/mind { Verdict }
+import ../rules/reasons { Reason }
+import ./lessons { lesson }
+import ./telling { telling }
+
+pub table outcome_label(outcome: Outcome) -> Str {
+  :well  => "Went well"
+  :so_so => "So-so"
+  :badly => "Went badly"
+}
+
+pub fn option_label(turn: Turn, pick: Pick) -> Text { telling(turn.scene).options[pick].label }
+
+pub fn who_decided(turn: Turn) -> Text {
+  match turn.role {
+    :chose => "You chose for her"
+    :advised(pick) if pick == turn.pick => "You advised it, and she chose it"
+    :advised(_) => "She heard you out, and chose otherwise"
+    :stayed_quiet if turn.scene.chapter == :last => "She chooses"
+    :stayed_quiet => "You stayed quiet, and she chose"
+  }
+}
+
+// Returns none if she has nothing to go on.
+pub fn thinking(game: Game, reason: Reason) -> Text? {
+  match reason {
+    :went_well(habit) | :steering_clear(habit) => recollection(game, habit)
+    :your_advice => "She’s willing to take your word for it."
+    :your_old_advice => "She remembers something that you said years ago."
+    :not_listening => "Your advice has let her down here before, so she isn’t listening."
+    :nearest_to_hand => none
+  }
+}
+
+fn recollection(game: Game, habit: Habit) -> Text? {
+  memory = try game.mind.memories.get(habit)
+  "She remembers being {memory.age}: “{lesson(habit)}”"
+}
+
+pub fn what_she_learned(game: Game, turn: Turn) -> Text {
+  if turn.role == :chose { return "She puts it down to you, and learns nothing." }
+  if turn.was_rescued { return "She never felt it, so she learns nothing." }
+  is_new = game.turns.count(other => other.habit() == turn.habit() and other.was_felt()) == 1
+  if is_new { "She learns: “{lesson(turn.habit())}”" } else { "It’s just as she thought." }
+}
+
+table how_advice_looks(was_followed: Bool, verdict: Verdict) -> Str {
+  true  | :helped  => "Your advice helped."
+  true  | :misled  => "Your advice let her down."
+  false | :helped  => "She wishes she had listened."
+  false | :misled  => "She was right not to listen."
+  _     | :unclear => "Your advice proved nothing either way."
+}
+
+// Returns none if you stayed quiet, which changes nothing between you.
+pub fn what_it_meant_for_you(game: Game, turn: Turn) -> Text? {
+  kind = turn.scene.kind()
+  if turn.advice() is some(advice) {
+    asks = if game.mind.asks_for_help(kind) { "She would" } else { "She wouldn’t" }
+    looks = how_advice_looks(advice.habit == turn.habit(), advice.verdict)
+    return "{looks} {asks} ask you about {kind.name} now."
+  }
+
+  if turn.role != :chose or game.is_hers() { return none }
+  wanted_at = game.custody.wanted_at(kind)
+  when = if wanted_at > turn.scene.age { "at {wanted_at}" } else { "any day now" }
+  "She’ll want {kind.name} for herself sooner: {when}."
+}

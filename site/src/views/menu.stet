@@ -1,0 +1,64 @@
+// What you can do in a scene. Each button is drawn only if the rules allow its move, which is how
+// the menu shrinks.
+import icons { Icon }
+import ../rules/game { Move }
+import ../rules/habits { Pick }
+import ../rules/reasons { reason }
+import ../session
+import ../story/narration
+import ../story/telling { telling }
+
+const picks: [Pick; 3] = [0, 1, 2]
+
+pub view MoveButton(move: Move, children: view(), ...button) {
+  // The second click of a double click would land on whatever has replaced this button.
+  if session.game.allows(move) {
+    <button type="button" on.click={if event.click_count <= 1 { play_and_read_on(move) }} ...>
+      children()
+    </button>
+  }
+}
+
+fn play_and_read_on(move: Move) {
+  session.play(move)
+  if move == :turn_page { Window.scroll_into_view("top") }
+  Window.focus(if session.game.stage == :deciding { "scene-title" } else { "result" })
+}
+
+pub view Menu() {
+  live game = session.game
+  live told = telling(@game.scene)
+
+  if @game.is_asking() {
+    <p class="question"><span>"She asks you"</span> <q>{@told.question}</q></p>
+  }
+  <ul class="options">
+    for pick in picks {
+      <Option pick={pick} label={@told.options[pick].label} is_leaning={pick == @game.leaning()}/>
+    }
+  </ul>
+  <div class="quiet">
+    <p class="thinking">
+      {
+        narration.thinking(@game, reason(@game.mind, @game.scene.options, none))
+          else "She has nothing to go on, so she reaches for what’s nearest."
+      }
+    </p>
+    <MoveButton move={:stay_quiet}><Icon name={icons.ear}/>"Stay quiet"</MoveButton>
+  </div>
+}
+
+view Option(pick: Pick, label: Str, is_leaning: Bool) {
+  <li class="option" class.leaning={is_leaning}>
+    if is_leaning { <span class="lean">"She’s leaning this way"</span> }
+    <strong>{label}</strong>
+    <div class="verbs">
+      <MoveButton move={:choose(pick)} class="choose" aria-label="Choose for her: {label}">
+        "Choose for her"
+      </MoveButton>
+      <MoveButton move={:advise(pick)} class="advise" aria-label="Advise: {label}">
+        "Advise"
+      </MoveButton>
+    </div>
+  </li>
+}

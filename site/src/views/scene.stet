@@ -1,0 +1,84 @@
+// One scene: what's happening, and then either the menu or what came of it.
+import icons { Icon }
+import ../rules/game { Turn }
+import ../session
+import ../story/narration
+import ../story/telling { telling }
+import ./menu { Menu, MoveButton }
+
+pub view ScenePage() {
+  live scene = session.game.scene
+
+  <div class="words">
+    <hgroup>
+      <h2 id="scene-title" tabindex="-1">{telling(@scene).title}</h2>
+      <p class="tag" class.hers={session.game.is_hers()}>
+        "Age {@scene.age} · {@scene.kind().label} · "
+        if session.game.is_hers() { "hers to decide" } else { "yours to decide" }
+      </p>
+    </hgroup>
+    match session.game.stage {
+      :deciding => {
+        <p class="prose">{telling(@scene).setup}</p>
+        <Menu/>
+      }
+      :wobbling(turn) => {
+        <Result turn={turn}/>
+        <Wobble/>
+      }
+      :settled(turn) => {
+        <Result turn={turn}/>
+        <Aftermath turn={turn}/>
+      }
+      else => {}
+    }
+  </div>
+}
+
+pub view Result(turn: Turn) {
+  live told = telling(turn.scene)
+
+  <div id="result" class="result" tabindex="-1">
+    <p class="decided">
+      "{narration.who_decided(turn)}: " <strong>{@told.options[turn.pick].label}</strong>
+      <span class="outcome outcome-{turn.outcome().name}">
+        {narration.outcome_label(turn.outcome())}
+      </span>
+    </p>
+    if turn.reason is some(reason) and narration.thinking(session.game, reason) is some(thought) {
+      <p class="thinking">{thought}</p>
+    }
+    <p class="prose">{@told.options[turn.pick].result}</p>
+    if turn.was_rescued and @told.rescue is some(rescue) { <p class="prose">{rescue.result}</p> }
+  </div>
+}
+
+view Wobble() {
+  <div class="wobble">
+    <p>"You could still put this right."</p>
+    if telling(session.game.scene).rescue is some(rescue) {
+      <MoveButton move={:step_in} class="choose">
+        <Icon name={icons.life_buoy}/>{rescue.offer}
+      </MoveButton>
+    }
+    <MoveButton move={:let_her_feel_it}>
+      <Icon name={icons.heart}/>"Stay close, and let her feel it"
+    </MoveButton>
+  </div>
+}
+
+view Aftermath(turn: Turn) {
+  <div class="aftermath">
+    <ul class="changes">
+      <li class="for-her" class.nothing={not turn.was_felt()}>
+        {narration.what_she_learned(session.game, turn)}
+      </li>
+      if narration.what_it_meant_for_you(session.game, turn) is some(meaning) {
+        <li class="for-you">{meaning}</li>
+      }
+    </ul>
+    <MoveButton move={:turn_page} class="onward">
+      "Turn the page" <Icon name={icons.arrow_right}/>
+    </MoveButton>
+  </div>
+}
