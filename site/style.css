@@ -1,4 +1,5 @@
 @import "stet/look";
+@import "./paints.css";
 
 @palette { color: #35608f; gray: warm }
 
@@ -17,11 +18,11 @@
   --so-so: #85690f;
   --badly: #74519b;
   --serif: "Iowan Old Style", "Palatino Linotype", Palatino, Charter, Georgia, serif;
-  --font-heading: var(--serif);
   --radius: 10px;
 }
 
-body { background: var(--desk); color: var(--ink) }
+html, body { background: var(--desk); color: var(--ink) }
+h1, h2, h3 { font-family: var(--serif); letter-spacing: 0 }
 h1, h2, h3, p, ul, ol { margin: 0 }
 ul, ol { padding: 0; list-style: none }
 li { margin: 0 }
@@ -32,7 +33,7 @@ li { margin: 0 }
 .masthead { display: flex; align-items: center; gap: 1.5rem; min-height: 3.75rem }
 .masthead h1 { font-size: 1.25rem; font-style: italic; white-space: nowrap }
 
-.leaf {
+.sheet {
   max-width: 50rem;
   margin: 0 auto;
   overflow: hidden;
@@ -51,9 +52,11 @@ li { margin: 0 }
 .outcome-badly { --tone: var(--badly) }
 
 button { height: auto; min-height: 2.4rem; white-space: normal }
+button.quietly { border: 1.5px solid var(--faint-ink); background: white; color: var(--ink) }
+button.quietly:hover { background: var(--desk) }
 button.choose, button.onward { border-color: transparent; background: var(--yours); color: white }
 button.onward { background: var(--ink) }
-button.advise { border-color: var(--yours); background: white; color: var(--yours) }
+button.advise { border: 1.5px solid var(--yours); background: white; color: var(--yours) }
 button.choose:hover, button.onward:hover { filter: brightness(1.2) }
 button.advise:hover { background: var(--yours-wash) }
 

@@ -2,10 +2,10 @@
 import ./views/scene { ScenePage }
 
 view Page() {
-  <div id="top" class="book light">
+  <div id="top" class="book">
     <header class="masthead"><h1>"Letting Go of the Seat"</h1></header>
     <main class="spread">
-      <article class="leaf"><ScenePage/></article>
+      <article class="sheet"><ScenePage/></article>
     </main>
   </div>
 }

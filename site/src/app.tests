@@ -52,3 +52,11 @@ test "a reload doesn't get you out of a wobble" {
   tab.reload()
   expect tab.is_visible("Produce the spare pair") and not tab.is_visible("Stay quiet")
 }
+
+test "the picture rings the option that she leans to, and walks her to the one that's picked" {
+  tab = open_tab("/")
+  expect tab.attribute(css(".wish"), "cx") == "405"
+  tab.click("Advise: Two odd wool socks")
+  expect tab.count(css(".picked-2 .sparkles")) == 1 and tab.count(css(".wish")) == 0
+  expect (tab.attribute(css(".walker.her"), "style") else "").contains("605px")
+}

@@ -1,6 +1,6 @@
 // The sentences that say what she's thinking, and what a scene has changed.
 import ../rules/game { Game, Turn }
-import ../rules/habits { Habit, Outcome, Pick }
+import ../rules/habits { Habit, Outcome }
 import ../rules/mind { Verdict }
 import ../rules/reasons { Reason }
 import ./lessons { lesson }
@@ -12,7 +12,15 @@ pub table outcome_label(outcome: Outcome) -> Str {
   :badly => "Went badly"
 }
 
-pub fn option_label(turn: Turn, pick: Pick) -> Text { telling(turn.scene).options[pick].label }
+// Describes the picture, for someone who can't see it.
+pub fn caption(game: Game) -> Text {
+  told = telling(game.scene)
+  if game.stage is :wobbling(turn) | :settled(turn) {
+    return "She stands by what was picked: {told.options[turn.pick].label}."
+  }
+
+  "{told.title}. She is {game.scene.age}, and has three things to pick from."
+}
 
 pub fn who_decided(turn: Turn) -> Text {
   match turn.role {

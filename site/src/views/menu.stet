@@ -44,7 +44,7 @@ pub view Menu() {
           else "She has nothing to go on, so she reaches for what’s nearest."
       }
     </p>
-    <MoveButton move={:stay_quiet}><Icon name={icons.ear}/>"Stay quiet"</MoveButton>
+    <MoveButton move={:stay_quiet} class="quietly"><Icon name={icons.ear}/>"Stay quiet"</MoveButton>
   </div>
 }
 

@@ -1,5 +1,6 @@
 // One scene: what's happening, and then either the menu or what came of it.
 import icons { Icon }
+import ../art/picture { Picture }
 import ../rules/game { Turn }
 import ../session
 import ../story/narration
@@ -9,6 +10,7 @@ import ./menu { Menu, MoveButton }
 pub view ScenePage() {
   live scene = session.game.scene
 
+  <Picture key={@scene} game={session.game} description={narration.caption(session.game)}/>
   <div class="words">
     <hgroup>
       <h2 id="scene-title" tabindex="-1">{telling(@scene).title}</h2>
@@ -61,7 +63,7 @@ view Wobble() {
         <Icon name={icons.life_buoy}/>{rescue.offer}
       </MoveButton>
     }
-    <MoveButton move={:let_her_feel_it}>
+    <MoveButton move={:let_her_feel_it} class="quietly">
       <Icon name={icons.heart}/>"Stay close, and let her feel it"
     </MoveButton>
   </div>
