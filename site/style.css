@@ -28,14 +28,16 @@ ul, ol { padding: 0; list-style: none }
 li { margin: 0 }
 [tabindex="-1"]:focus { outline: none }
 
-.book { max-width: 84rem; margin: 0 auto; padding: 0 1rem 2rem }
+.book { max-width: 80.5rem; margin: 0 auto; padding: 0 1rem 2rem }
 
 .masthead { display: flex; align-items: center; gap: 1.5rem; min-height: 3.75rem }
 .masthead h1 { font-size: 1.25rem; font-style: italic; white-space: nowrap }
 
+.spread { --side: 13.5rem; display: grid; grid-template-columns: var(--side) minmax(0, 1fr) var(--side); gap: .75rem }
+
 .sheet {
-  max-width: 50rem;
-  margin: 0 auto;
+  position: relative;
+  grid-area: 1 / 2;
   overflow: hidden;
   border-radius: 14px;
   background: var(--paper);
@@ -51,6 +53,8 @@ li { margin: 0 }
 .outcome-so_so { --tone: var(--so-so) }
 .outcome-badly { --tone: var(--badly) }
 
+.pip { display: inline-block; flex: none; width: .7rem; height: .7rem; border-radius: 80% 0; background: var(--tone); animation: arrive .6s }
+
 button { height: auto; min-height: 2.4rem; white-space: normal }
 button.quietly { border: 1.5px solid var(--faint-ink); background: white; color: var(--ink) }
 button.quietly:hover { background: var(--desk) }
@@ -64,6 +68,11 @@ button.advise:hover { background: var(--yours-wash) }
 
 @media (prefers-reduced-motion: reduce) {
   *, *::before, *::after { animation: none !important; transition: none !important }
+}
+
+@media (max-width: 66rem) {
+  .spread { grid-template-columns: minmax(0, 1fr); max-width: 50rem; margin: 0 auto }
+  .sheet { grid-area: auto }
 }
 
 @media (max-width: 40rem) {

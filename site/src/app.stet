@@ -1,11 +1,16 @@
 // Letting Go of the Seat: a picture book about raising a daughter, in which the choices run out.
+import widgets/dialog
 import ./views/scene { ScenePage }
+import ./views/sides { Sides, Tokens }
 
 view Page() {
   <div id="top" class="book">
     <header class="masthead"><h1>"Letting Go of the Seat"</h1></header>
     <main class="spread">
+      <Tokens/>
       <article class="sheet"><ScenePage/></article>
+      <Sides/>
     </main>
+    <dialog.ConfirmDialog/>
   </div>
 }

@@ -1,9 +1,10 @@
-import test_tabs { css, open_tab }
+import test_tabs { css }
+import ./playing { open_book }
 
 with test_tabs
 
 test "choosing for her goes smoothly, and teaches her nothing" {
-  tab = open_tab("/")
+  tab = open_book()
   expect tab.texts(css(".tag")) == ["Age 3 · Clothes · yours to decide"]
   tab.click("Choose for her: Two odd wool socks")
   expect tab.texts(css(".outcome")) == ["Went well"]
@@ -16,7 +17,7 @@ test "choosing for her goes smoothly, and teaches her nothing" {
 }
 
 test "good advice teaches her, and earns her trust" {
-  tab = open_tab("/")
+  tab = open_book()
   tab.click("Advise: Two odd wool socks")
   expect tab.texts(css(".changes li")) == [
     "She learns: “Dress for the day I’m going to have.”",
@@ -25,7 +26,7 @@ test "good advice teaches her, and earns her trust" {
 }
 
 test "bad advice is held against you, even if you then rescue her" {
-  tab = open_tab("/")
+  tab = open_book()
   tab.click("Advise: The sparkly party socks")
   tab.click("Produce the spare pair")
   expect tab.has_text(css(".result"), "she forgets that she was ever cold")
@@ -36,7 +37,7 @@ test "bad advice is held against you, even if you then rescue her" {
 }
 
 test "if you stay quiet she does what she was leaning toward, and can be left to feel it" {
-  tab = open_tab("/")
+  tab = open_book()
   expect tab.texts(css(".leaning strong")) == ["The sparkly party socks"]
   tab.click("Stay quiet")
   expect tab.texts(css(".decided strong")) == ["The sparkly party socks"]
@@ -47,14 +48,14 @@ test "if you stay quiet she does what she was leaning toward, and can be left to
 }
 
 test "a reload doesn't get you out of a wobble" {
-  tab = open_tab("/")
+  tab = open_book()
   tab.click("Stay quiet")
   tab.reload()
   expect tab.is_visible("Produce the spare pair") and not tab.is_visible("Stay quiet")
 }
 
 test "the picture rings the option that she leans to, and walks her to the one that's picked" {
-  tab = open_tab("/")
+  tab = open_book()
   expect tab.attribute(css(".wish"), "cx") == "405"
   tab.click("Advise: Two odd wool socks")
   expect tab.count(css(".picked-2 .sparkles")) == 1 and tab.count(css(".wish")) == 0

@@ -1,10 +1,11 @@
 // Who holds each kind of decision.
 import ./habits { Kind }
+import ./plot { Scene }
 
 pub const years_sooner_per_choice = 2
 
 pub type Passing = handed | taken
-pub data Handover { passing: Passing, age: Int }
+pub data Handover { passing: Passing, scene: Scene }
 
 // A kind is hers if it has a handover and yours if it hasn't, so it can't be both or nobody's.
 pub type Custody { handovers: Map<Kind, Handover> = Map(), chosen_for_her: List<Kind> = [] }
@@ -44,18 +45,18 @@ pub fn Custody.note_choice_for_her(edit self, kind: Kind) {
   @chosen_for_her.push(kind)
 }
 
-pub fn Custody.hand_over(edit self, kind: Kind, age: Int) {
+pub fn Custody.hand_over(edit self, kind: Kind, scene: Scene) {
   require not @is_hers(kind)
-  claim @handover(kind) == some(Handover { passing: :handed, age })
+  claim @handover(kind) == some(Handover { passing: :handed, scene })
   claim every other: Kind { other == kind or @handover(other) == old @handover(other) }
 
-  @handovers[kind] = Handover { passing: :handed, age }
+  @handovers[kind] = Handover { passing: :handed, scene }
 }
 
-// She takes every kind that she wants by this age, and doesn't ask first.
-pub fn Custody.grow_to(edit self, age: Int) {
+// She takes every kind that she wants by this scene, and doesn't ask first.
+pub fn Custody.grow_to(edit self, scene: Scene) {
   claim every kind: Kind {
-    @is_hers(kind) == (old @is_hers(kind) or old @wanted_at(kind) <= age)
+    @is_hers(kind) == (old @is_hers(kind) or old @wanted_at(kind) <= scene.age)
   }
 
   claim every kind: Kind {
@@ -63,8 +64,8 @@ pub fn Custody.grow_to(edit self, age: Int) {
   }
 
   for kind in Kind.all {
-    if not @is_hers(kind) and @wanted_at(kind) <= age {
-      @handovers[kind] = Handover { passing: :taken, age }
+    if not @is_hers(kind) and @wanted_at(kind) <= scene.age {
+      @handovers[kind] = Handover { passing: :taken, scene }
     }
   }
 }

@@ -184,7 +184,7 @@ pub fn Game.play(edit self, move: Move) -> Bool {
     :stay_quiet => @leave_to_her(none)
     :step_in => @end_wobble(true)
     :let_her_feel_it => @end_wobble(false)
-    :hand_over(kind) => @custody.hand_over(kind, @scene.age)
+    :hand_over(kind) => @custody.hand_over(kind, @scene)
     :turn_page => @open_next_scene()
     :time_passes => @pass_time()
   }
@@ -228,7 +228,7 @@ fn Game.open_next_scene(edit self) {
   if @scene.next() is some(next) {
     @scene = next
     @stage = :deciding
-    @custody.grow_to(next.age)
+    @custody.grow_to(next)
   } else {
     @stage = :by_the_phone
   }

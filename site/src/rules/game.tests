@@ -3,7 +3,7 @@ import ./parents { Parent }
 fn whole_game(parent: Parent) -> Game { replay(parent.moves_until(game => game.stage == :over)) }
 
 fn ages_at_handover(game: Game) -> List<Int> {
-  Kind.all.filter_map(kind => game.custody.handover(kind)?.age)
+  Kind.all.filter_map(kind => game.custody.handover(kind)?.scene.age)
 }
 
 test "she learns from cold feet only if she chose the socks and you left her with them" {

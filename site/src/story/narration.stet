@@ -1,6 +1,7 @@
 // The sentences that say what she's thinking, and what a scene has changed.
+import ../rules/custody { Passing }
 import ../rules/game { Game, Turn }
-import ../rules/habits { Habit, Outcome }
+import ../rules/habits { Habit, Kind, Outcome }
 import ../rules/mind { Verdict }
 import ../rules/reasons { Reason }
 import ./lessons { lesson }
@@ -76,4 +77,24 @@ pub fn what_it_meant_for_you(game: Game, turn: Turn) -> Text? {
   wanted_at = game.custody.wanted_at(kind)
   when = if wanted_at > turn.scene.age { "at {wanted_at}" } else { "any day now" }
   "She’ll want {kind.name} for herself sooner: {when}."
+}
+
+pub table her_words(kind: Kind, passing: Passing) -> Str {
+  :clothes | :taken  => "I can dress MYSELF."
+  :friends | :taken  => "You don’t get to pick my friends."
+  :routes  | :taken  => "You don’t have to come with me."
+  :money   | :taken  => "It’s my money."
+  :time    | :taken  => "I know what time it is."
+  :clothes | :handed => "Anything in the whole drawer?"
+  :friends | :handed => "Anyone I like?"
+  :routes  | :handed => "I get to go in front?"
+  :money   | :handed => "To keep? For whatever?"
+  :time    | :handed => "So when is bedtime? Oh. I say?"
+}
+
+pub fn announcement(kind: Kind, passing: Passing) -> Text {
+  match passing {
+    :taken => "She has taken over {kind.name}."
+    :handed => "You have handed over {kind.name}."
+  }
 }

@@ -33,3 +33,20 @@ hgroup { display: flex; flex-wrap: wrap; align-items: baseline; justify-content:
 .for-her { background: var(--hers-wash) }
 .for-her.nothing { background: var(--desk) }
 .for-you { background: var(--yours-wash) }
+
+.news { position: absolute; inset: .8rem .8rem auto; display: grid; justify-items: center; gap: .4rem }
+.news p {
+  padding: .4rem 1rem;
+  border-radius: 1.2rem;
+  background: var(--hers);
+  box-shadow: 0 3px 10px #2d2a3e40;
+  color: white;
+  font-size: .88rem;
+  animation: arrive .6s .4s backwards;
+}
+.news q { margin-right: .4rem; font: italic 700 1.1rem var(--serif) }
+
+@media (max-width: 40rem) {
+  .news { position: static; gap: 1px }
+  .news p { width: 100%; border-radius: 0; box-shadow: none }
+}

@@ -2,6 +2,7 @@
 import icons { Icon }
 import ../art/picture { Picture }
 import ../rules/game { Turn }
+import ../rules/habits { Kind }
 import ../session
 import ../story/narration
 import ../story/telling { telling }
@@ -11,6 +12,7 @@ pub view ScenePage() {
   live scene = session.game.scene
 
   <Picture key={@scene} game={session.game} description={narration.caption(session.game)}/>
+  <News/>
   <div class="words">
     <hgroup>
       <h2 id="scene-title" tabindex="-1">{telling(@scene).title}</h2>
@@ -33,6 +35,21 @@ pub view ScenePage() {
         <Aftermath turn={turn}/>
       }
       else => {}
+    }
+  </div>
+}
+
+// Announces each kind that has crossed the page during this scene.
+pub view News() {
+  <div class="news" role="status">
+    for kind in Kind.all {
+      handover = session.game.custody.handover(kind) else continue
+      if handover.scene != session.game.scene { continue }
+      <p>
+        <q>{narration.her_words(kind, handover.passing)}</q>
+        " "
+        {narration.announcement(kind, handover.passing)}
+      </p>
     }
   </div>
 }

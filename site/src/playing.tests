@@ -1,0 +1,19 @@
+// Steps that the page's tests share.
+import test_tabs { BrowserTab, css, open_tab }
+
+pub fn open_book() -> BrowserTab { open_tab("/") }
+
+// Lets her choose, and leaves her with the result.
+pub fn stay_quiet(tab: BrowserTab) {
+  tab.click("Stay quiet")
+  if tab.is_visible("Stay close, and let her feel it") {
+    tab.click("Stay close, and let her feel it")
+  }
+}
+
+pub fn stay_quiet_until(tab: BrowserTab, title: Str) {
+  while tab.texts(css("#scene-title")) != [title] {
+    if tab.is_visible("Stay quiet") { stay_quiet(tab) }
+    tab.click("Turn the page")
+  }
+}

@@ -1,0 +1,113 @@
+// Your side of the page and hers. Each kind has one card, which slides across when it changes
+// hands.
+import icons { Icon }
+import widgets/dialog
+import ../rules/habits { Kind }
+import ../rules/mind { Mind }
+import ../session
+
+pub view KindIcon(kind: Kind) {
+  match kind {
+    :clothes => <Icon name={icons.shirt}/>
+    :friends => <Icon name={icons.users}/>
+    :routes => <Icon name={icons.signpost}/>
+    :money => <Icon name={icons.piggy_bank}/>
+    :time => <Icon name={icons.alarm_clock}/>
+  }
+}
+
+action offer(kind: Kind) {
+  skip if running
+
+  is_sure = await dialog.confirm(
+    "Hand over {kind.name}?",
+    detail: "You can still advise her, but you’ll never again choose for her in this, or step in when it goes wrong.",
+    accept: "Let go",
+    decline: "Not yet",
+  )
+  if is_sure {
+    session.play(:hand_over(kind))
+    Window.focus("scene-title")
+  }
+}
+
+pub view Sides() {
+  live custody = session.game.custody
+
+  <section class="sides" aria-label="Who decides what">
+    <div class="side-of-page yours"><h2>"Yours " <small>{@custody.yours().size}</small></h2></div>
+    <div class="side-of-page hers"><h2>"Hers " <small>{@custody.hers().size}</small></h2></div>
+    <ul>
+      for kind in Kind.all {
+        <li class="lane"><Card kind={kind}/></li>
+      }
+    </ul>
+  </section>
+}
+
+view Card(kind: Kind) {
+  live game = session.game
+  live is_current =
+    @game.scene.kind() == kind and @game.stage is :deciding | :wobbling(_) | :settled(_)
+
+  <div
+    id="card-{kind.name}"
+    class="kind"
+    class.hers={@game.custody.is_hers(kind)}
+    class.current={@is_current}
+  >
+    <h3><KindIcon kind={kind}/>{kind.label} <Judgment mind={@game.mind} kind={kind}/></h3>
+    <p class="standing">{standing(@game.mind, kind)}</p>
+    <footer>
+      <span class="holder">
+        match @game.custody.handover(kind) {
+          some(handover)
+            if handover.passing == :handed => "You handed it over at {handover.scene.age}"
+          some(handover) => "She took it at {handover.scene.age}"
+          none if @game.custody.wanted_at(kind) <= @game.scene.age => "Yours, only just"
+          none => "Yours until {@game.custody.wanted_at(kind)}"
+        }
+      </span>
+      if @game.allows(:hand_over(kind)) {
+        <button type="button" aria-label="Hand over {kind.name}" on.click={offer(kind)}>
+          "Hand over" <Icon name={icons.arrow_right}/>
+        </button>
+      }
+    </footer>
+  </div>
+}
+
+fn standing(mind: Mind, kind: Kind) -> Str {
+  if mind.advice_on(kind).is_empty() { return "You haven’t advised her" }
+  if mind.asks_for_help(kind) { return "She asks for your advice" }
+  if mind.trust(kind) < 0 { "She has stopped listening" } else { "She listens, but won’t ask" }
+}
+
+// One leaf for each lesson that she has felt.
+view Judgment(mind: Mind, kind: Kind) {
+  live lessons = mind.judgment(kind)
+
+  <span
+    class="judgment"
+    role="img"
+    aria-label="Judgment: {@lessons.size.with_noun("lesson", "lessons")}"
+  >
+    for habit in @lessons {
+      outcome = mind.felt(habit) else continue
+      <span class="pip outcome-{outcome.name}"></span>
+    }
+  </span>
+}
+
+// A narrow screen has the cards below the scene, so these show the crossing above it.
+pub view Tokens() {
+  <div class="tokens" aria-hidden="true">
+    <span>"Yours"</span>
+    <span>"Hers"</span>
+    for place, kind in Kind.all key kind {
+      <div class="token" class.hers={session.game.custody.is_hers(kind)} style.--place="{place}">
+        <KindIcon kind={kind}/>
+      </div>
+    }
+  </div>
+}

@@ -1,0 +1,89 @@
+import test_tabs { BrowserTab, css, wait }
+import ../playing { open_book, stay_quiet, stay_quiet_until }
+
+with test_tabs
+
+fn hand_over(tab: BrowserTab, kind: Str) {
+  tab.click("Hand over {kind}")
+  tab.click("Let go")
+}
+
+test "everything starts on your side" {
+  tab = open_book()
+  expect tab.texts(css(".side-of-page h2")) == ["Yours 5", "Hers 0"]
+  expect tab.texts(css(".holder"))
+    == ["Yours until 9", "Yours until 11", "Yours until 13", "Yours until 15", "Yours until 17"]
+}
+
+test "handing a kind over takes its choices off the menu, for good" {
+  tab = open_book()
+  expect tab.count(css(".options .choose")) == 3
+  hand_over(tab, "clothes")
+  expect tab.texts(css(".news p"))
+    == ["Anything in the whole drawer? You have handed over clothes."]
+  tab.reload()
+  expect tab.texts(css(".kind.hers h3")) == ["Clothes"]
+  expect tab.texts(css(".side-of-page h2")) == ["Yours 4", "Hers 1"]
+  expect tab.count(css(".options .choose")) == 0 and tab.count(css(".options .advise")) == 3
+  expect not tab.is_visible("Hand over clothes") and tab.is_visible("Hand over money")
+  tab.click("Stay quiet")
+  expect tab.is_visible("Turn the page") and not tab.is_visible("Produce the spare pair")
+}
+
+test "thinking better of a handover changes nothing" {
+  tab = open_book()
+  tab.click("Hand over money")
+  tab.click("Not yet")
+  tab.click("Hand over money")
+  tab.press("escape")
+  expect tab.count(css(".kind.hers")) == 0
+}
+
+test "she takes a kind that you hold on to, and says so once" {
+  tab = open_book()
+  tab.click("Choose for her: Two odd wool socks")
+  expect tab.texts(css("#card-clothes .holder")) == ["Yours until 7"]
+  stay_quiet_until(tab, "No Training Wheels")
+  expect tab.count(css(".kind.hers")) == 0
+  stay_quiet_until(tab, "Picture Day")
+  expect tab.texts(css(".news p")) == ["I can dress MYSELF. She has taken over clothes."]
+  expect tab.texts(css(".kind.hers .holder")) == ["She took it at 7"]
+  expect tab.count(css(".options .choose")) == 0
+  stay_quiet_until(tab, "The Yellow Skates")
+  expect tab.count(css(".news p")) == 0
+}
+
+test "she asks where your advice helped, and won't listen where it let her down" {
+  tab = open_book()
+  tab.click("Advise: Two odd wool socks")
+  tab.click("Turn the page")
+  tab.click("Advise: Through the gap in the hedge")
+  tab.click("Stay close, and let her feel it")
+  expect tab.texts(css(".standing"))[..3]
+    == ["She asks for your advice", "You haven’t advised her", "She has stopped listening"]
+
+  stay_quiet_until(tab, "No Training Wheels")
+  expect tab.count(css(".question")) == 0
+  tab.click("Advise: Walk the pond loop, then ride it")
+  expect tab.texts(css(".decided strong")) == ["Follow the big kids"]
+  tab.click("Stay close, and let her feel it")
+  expect tab.texts(css(".for-you"))
+    == ["She wishes she had listened. She wouldn’t ask you about routes now."]
+  expect tab.texts(css("#card-routes .standing")) == ["She listens, but won’t ask"]
+  expect tab.attribute(css("#card-routes .judgment"), "aria-label") == "Judgment: 2 lessons"
+
+  tab.click("Turn the page")
+  expect tab.texts(css(".question q")) == ["What do you think I should be in the picture?"]
+}
+
+test "a card really crosses the page, on a laptop and on a phone" {
+  width = each(1280, 390)
+  tab = open_book()
+  tab.resize(width, 800)
+  hand_over(tab, "time")
+  wait(3s)
+  middle = F64(width) / 2.0
+  expect tab.bounding_box(css("#card-time")).x > middle
+  expect tab.bounding_box(css("#card-money")).x < middle
+  expect not tab.overflows_horizontally(css("html"))
+}
