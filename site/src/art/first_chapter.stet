@@ -1,8 +1,8 @@
 // The pictures for Training Wheels.
 import ./person { Person }
 import ./scenery {
-  At, Bunting, Casement, Cloud, Frame, House, Outdoors, Pavement, Room, Scatter, Shelf, Spot, Sun,
-  Tree, WallClock, flake,
+  At, Bunting, Casement, Cloud, Frame, House, Other, Outdoors, Pavement, Room, Scatter, Shelf, Spot,
+  Sun, Tree, WallClock, flake,
 }
 import ./things { Horse, Paper, PiggyBank, Signpost, Sock, Sparkle }
 
@@ -105,19 +105,17 @@ pub view Sandbox() {
   <path class="wood soft" stroke-width="10" d="M210 286H780l30 62H170z"/>
   <path class="sand" d="M216 289H776l26 52H184z"/>
   <Spot pick={0}>
-    <g class="coloring-fair">
-      <At x={-26} y={-12} size={0.85}><Person age={6} hair={:short} top="plum" pose={:flat}/></At>
-    </g>
-    <g class="coloring-golden">
-      <At x={28} y={-12} size={0.85}><Person age={6} hair={:ponytail} top="teal" pose={:flat}/></At>
-    </g>
+    <Other x={-26} coloring="fair" size={0.92}>
+      <Person age={6} hair={:short} top="plum" pose={:flat}/>
+    </Other>
+    <Other x={28} coloring="golden" size={0.92}>
+      <Person age={6} hair={:ponytail} top="teal" pose={:flat}/>
+    </Other>
     <path class="wood" d="M-52 2v-50h10v8h9v-8h10v18h46v-18h10v8h9v-8h10V2z"/>
     <path class="brown" d="M-9 2v-13a9 9 0 0 1 18 0V2z"/>
   </Spot>
   <Spot pick={1}>
-    <g class="coloring-golden" transform="translate(22 0) scale(-.9 .9)">
-      <Person age={4} hair={:short} top="leaf"/>
-    </g>
+    <Other x={22} coloring="golden" size={0.9}><Person age={4} hair={:short} top="leaf"/></Other>
     <path class="gold line" stroke-width="7" d="M-50-3h30q6-2 6-12"/>
     <circle class="brown" cx="-37" cy="-16" r="13"/>
     <path class="cream line" stroke-width="2" d="M-37-16q5-2 4 3q-6 6-10-2q0-10 10-8"/>

@@ -5,6 +5,7 @@ import ../rules/plot { Scene }
 import ./first_chapter
 import ./person { Person, Pose, adult, height, her_hair }
 import ./scenery { At, Cloud, ground, spot_x }
+import ./second_chapter
 import ./things { Sparkle }
 
 const her_first_x = 250
@@ -99,6 +100,11 @@ view Backdrop(scene: Scene) {
     :sandbox => <first_chapter.Sandbox/>
     :fair => <first_chapter.Fair/>
     :card => <first_chapter.Card/>
+    :bicycle => <second_chapter.FirstRide/>
+    :photo => <second_chapter.Photo/>
+    :skates => <second_chapter.Skates/>
+    :volcano => <second_chapter.Volcano/>
+    :clubs => <second_chapter.Clubs/>
     else => {}
   }
 }

@@ -167,3 +167,56 @@ fn scattered(mark: Str, count: Size, width: Int, height: Int) -> Text {
 
 pub const flake = "h.1"
 pub const drop = "l-3 9"
+
+pub view Shopfront(x: Int, name: Str, paint: Literal) {
+  <At x={x} y={284}>
+    <path class="cream" d="M0 0v-260h480V0z"/>
+    <path class={paint} d="M0-260h480v46H0zM0 0v-18h480V0z"/>
+    <text class="white" x="240" y="-227" font-size="28" letter-spacing="4">{name}</text>
+    <path class="sky" d="M18-18v-170h444v170z"/>
+    <path
+      class="white line"
+      opacity=".6"
+      stroke-width="9"
+      d="M50-110l44-44M74-108l22-22M380-116l36-36"
+    />
+    for stripe in 0..12 {
+      <path
+        class={if stripe % 2 == 0 { paint } else { "white" }}
+        d="M{stripe * 40}-208h40v24a20 16 0 0 1-40 0z"
+      />
+    }
+  </At>
+}
+
+pub view Skyline(paint: Literal, windows: Literal) {
+  for tower in 0..10 {
+    top = 70 + tower * tower * 37 % 110
+    <path class={paint} d="M{tower * 82} 286V{top}h74V286z"/>
+    <path
+      class="{windows} line"
+      stroke-width="10"
+      stroke-linecap="butt"
+      stroke-dasharray="13 15"
+      d="M{tower * 82 + 18} {top + 14}V262m19 0V{top + 14}m19 0V262"
+    />
+  }
+}
+
+// Its children are drawn around the middle of the board.
+pub view Board(x: Int, paint: Literal, children: view()) {
+  <At x={x} y={96} paint="white">
+    <rect class="brown" x="-156" y="-66" width="312" height="132" rx="4"/>
+    <rect class={paint} x="-149" y="-59" width="298" height="118"/>
+    children()
+  </At>
+}
+
+pub view Moon(x: Int, y: Int) {
+  <path class="cream" d="M{x} {y - 26}a26 26 0 1 0 22 40a24 24 0 0 1-22-40"/>
+}
+
+// Someone who faces her, drawn small enough to fit in a Spot.
+pub view Other(x: Int, coloring: Literal, size: F64 = 0.75, children: view()) {
+  <g class="coloring-{coloring}" transform="translate({x} 0) scale({-size} {size})">children()</g>
+}

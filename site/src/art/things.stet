@@ -65,3 +65,73 @@ pub view Paper() {
   <rect class="shade" x="-35" y="-98" width="74" height="98" rx="3"/>
   <rect class="white" x="-37" y="-100" width="74" height="98" rx="3"/>
 }
+
+pub view Bicycle() {
+  <g class="ink line" stroke-width="4">
+    <circle cx="-34" cy="-24" r="22"/><circle cx="34" cy="-24" r="22"/>
+  </g>
+  <path class="line" stroke-width="4.5" d="M-34-24l19-32h39l-28 32zM-4-24l-14-40M34-24l-13-44"/>
+  <path class="ink line" stroke-width="5" d="M-26-65h16M21-68l-3-5h-8"/>
+}
+
+pub view PriceTag(x: Int, y: Int, label: Str) {
+  <g transform="translate({x} {y}) rotate(-8)">
+    <path class="red soft" d="M-36-12h72v24h-72l-10-12z"/>
+    <circle class="white" cx="-36" r="2.5"/>
+    <text class="white" x="3" y="5" font-size="13">{label}</text>
+  </g>
+}
+
+pub view Book(y: Int, tilt: Int = 0) {
+  <g transform="translate(0 {y}) rotate({tilt})">
+    <rect x="-40" y="-17" width="80" height="17" rx="4"/>
+    <rect class="white" x="-32" y="-13" width="72" height="9"/>
+  </g>
+}
+
+pub view Drum() {
+  <path class="slate line" d="M-22-14L-32 0M22-14L32 0M-46 0v-88"/>
+  <path class="gold line" stroke-width="5" d="M-64-84l36-8"/>
+  <path class="soft" d="M-22-92l24 2l-2 18l-24-2zM10-90l26-4l3 18l-26 4z"/>
+  <circle cy="-38" r="34"/>
+  <circle class="cream" cy="-38" r="27"/>
+}
+
+pub view StreetMap() {
+  <path class="cream" d="M-51-96l34 8l34-8l34 8V-4l-34-8l-34 8l-34-8z"/>
+  <path class="sand" d="M-17-88l34-8v84l-34 8z"/>
+  <ellipse class="water" cy="-50" rx="20" ry="12"/>
+  <path
+    class="red line"
+    stroke-dasharray="1 7"
+    stroke-width="3.5"
+    d="M-38-24q-4-52 38-50t36 26t-50 22"
+  />
+}
+
+pub view Car() {
+  <path class="soft" d="M-58-14v-22l20-6l14-24h42l18 24l22 6v22z"/>
+  <path class="sky" d="M-30-43l11-18h14v18zM0-43v-18h15l13 18z"/>
+  <path class="ink line" stroke-width="26" d="M-32-13h.1M32-13h.1"/>
+  <path class="fog line" stroke-width="10" d="M-32-13h.1M32-13h.1"/>
+  <circle class="gold" cx="55" cy="-30" r="4"/>
+}
+
+pub view Bus(number: Str) {
+  <rect x="-58" y="-76" width="116" height="64" rx="10"/>
+  <path
+    class="sky line"
+    stroke-width="22"
+    stroke-linecap="butt"
+    stroke-dasharray="21 6"
+    d="M-51-56h104"
+  />
+  <path class="ink line" stroke-width="22" d="M-34-11h.1M34-11h.1"/>
+  <text class="white" y="-24" font-size="17">{number}</text>
+}
+
+pub view Bow() {
+  <path class="soft" d="M0 0l-30-17q-7 17 0 34zM0 0l30-17q7 17 0 34z"/>
+  <circle r="8"/>
+  <circle class="shade" r="8"/>
+}
