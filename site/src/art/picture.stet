@@ -6,6 +6,7 @@ import ./first_chapter
 import ./person { Person, Pose, adult, height, her_hair }
 import ./scenery { At, Cloud, ground, spot_x }
 import ./second_chapter
+import ./third_chapter
 import ./things { Sparkle }
 
 const her_first_x = 250
@@ -105,6 +106,11 @@ view Backdrop(scene: Scene) {
     :skates => <second_chapter.Skates/>
     :volcano => <second_chapter.Volcano/>
     :clubs => <second_chapter.Clubs/>
+    :lunch => <third_chapter.Lunch/>
+    :hike => <third_chapter.Hike/>
+    :pool => <third_chapter.Pool/>
+    :birthday => <third_chapter.Birthday/>
+    :project => <third_chapter.Project/>
     else => {}
   }
 }
