@@ -1,5 +1,6 @@
 .picture { animation: appear .6s }
-.walker { transition: translate .9s ease-in-out }
+.walker { transition: translate .9s ease-in-out, scale .9s }
+.you.far-off { --hair: #b9bcc6; scale: .86 }
 
 .picture :global(.spot) { transition: opacity .5s }
 .decided :global(.spot) { opacity: 0 }

@@ -7,6 +7,7 @@ import ./person { Person, Pose, adult, height, her_hair }
 import ./scenery { At, Cloud, ground, spot_x }
 import ./second_chapter
 import ./third_chapter
+import ./fourth_chapter
 import ./things { Sparkle }
 
 const her_first_x = 250
@@ -63,7 +64,11 @@ pub view Picture(game: Game, description: Str) {
       <circle class="coral line wish" cx={spot_x(game.leaning())} cy={ground - 58} r="72"/>
     }
     if not game.is_last_chapter() {
-      <g class="walker you" style.translate="{your_x(game)}px {ground}px">
+      <g
+        class="walker you"
+        class.far-off={game.scene.chapter == :fourth}
+        style.translate="{your_x(game)}px {ground}px"
+      >
         <Person age={adult} hair={:short} top="blue" legs="slate" pose={your_pose(game)}/>
       </g>
     }
@@ -111,6 +116,11 @@ view Backdrop(scene: Scene) {
     :pool => <third_chapter.Pool/>
     :birthday => <third_chapter.Birthday/>
     :project => <third_chapter.Project/>
+    :dance => <fourth_chapter.Dance/>
+    :drums => <fourth_chapter.Drums/>
+    :party => <fourth_chapter.Party/>
+    :quarrel => <fourth_chapter.Quarrel/>
+    :exam => <fourth_chapter.Exam/>
     else => {}
   }
 }

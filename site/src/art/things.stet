@@ -1,6 +1,8 @@
 // Things that turn up in more than one scene. Each stands on the origin, and takes its main color
 // from whatever it's drawn in.
 
+import ./scenery { At }
+
 pub view Sock(trim: Literal = "white") {
   <path d="M-15-80h28v48l17 10a12 12 0 0 1-10 21l-27-12q-8-5-8-15z"/>
   <path class={trim} d="M-16-82h30v12h-30zM24-26l6 4a12 12 0 0 1-10 21l-7-3z"/>
@@ -134,4 +136,38 @@ pub view Bow() {
   <path class="soft" d="M0 0l-30-17q-7 17 0 34zM0 0l30-17q7 17 0 34z"/>
   <circle r="8"/>
   <circle class="shade" r="8"/>
+}
+
+pub view Dress() {
+  <path class="soft" d="M-15-100l15 12l15-12l4 16l-6 20l22 56h-70l22-56l-6-20z"/>
+  <path class="shade line" stroke-width="5" d="M-12-63h24"/>
+  <Hanger/>
+}
+
+// Its children are on the screen, which is drawn around the middle.
+pub view Phone(children: view()) {
+  <At x={0} y={-56}>
+    <rect x="-31" y="-54" width="62" height="108" rx="10"/>
+    <rect class="white" x="-26" y="-46" width="52" height="90" rx="4"/>
+    children()
+  </At>
+}
+
+pub view Tram() {
+  <path class="ink line" d="M0-82l-16-16l16-14M-40-112h80"/>
+  <rect x="-54" y="-82" width="108" height="70" rx="18"/>
+  <path
+    class="cream line"
+    stroke-width="24"
+    stroke-linecap="butt"
+    stroke-dasharray="24 7"
+    d="M-43-58h86"
+  />
+  <path class="ink line" stroke-width="15" d="M-34-10h.1M-16-10h.1M16-10h.1M34-10h.1"/>
+  <path class="slate line" d="M-60-1H60"/>
+}
+
+pub view Wrench() {
+  <path class="slate line" stroke-width="9" d="M0 0v-44"/>
+  <path class="slate line" stroke-width="7" d="M-8-64q-6 18 8 18t8-18"/>
 }
