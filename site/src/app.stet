@@ -1,5 +1,6 @@
 // Letting Go of the Seat: a picture book about raising a daughter, in which the choices run out.
 import widgets/dialog
+import ./views/last_chapter { Diary }
 import ./views/scene { ScenePage }
 import ./views/sides { Sides, Tokens }
 
@@ -11,6 +12,7 @@ view Page() {
       <article class="sheet"><ScenePage/></article>
       <Sides/>
     </main>
+    <Diary/>
     <dialog.ConfirmDialog/>
   </div>
 }

@@ -1,5 +1,9 @@
 // Steps that the page's tests share.
+import json
 import test_tabs { BrowserTab, css, open_tab }
+import ./rules/game { Game }
+import ./rules/parents { Parent }
+import ./session { Saved }
 
 pub fn open_book() -> BrowserTab { open_tab("/") }
 
@@ -16,4 +20,12 @@ pub fn stay_quiet_until(tab: BrowserTab, title: Str) {
     if tab.is_visible("Stay quiet") { stay_quiet(tab) }
     tab.click("Turn the page")
   }
+}
+
+// Opens the book where a parent's play has brought it.
+pub fn open_after(parent: Parent, is_done: fn(Game) -> Bool) -> BrowserTab {
+  tab = open_book()
+  tab.store(:local, "childhood", json.encode(Saved { moves: parent.moves_until(is_done) }))
+  tab.reload()
+  tab
 }

@@ -3,7 +3,7 @@ import json { Json }
 import storage
 import ./rules/game { Move, replay }
 
-data Saved { moves: List<Move> = [] }
+pub data Saved { moves: List<Move> = [] }
 Saved is Json
 
 live store = storage.slot("childhood", Saved {})

@@ -8,6 +8,7 @@ import ./scenery { At, Cloud, ground, spot_x }
 import ./second_chapter
 import ./third_chapter
 import ./fourth_chapter
+import ./last_chapter
 import ./things { Sparkle }
 
 const her_first_x = 250
@@ -121,6 +122,10 @@ view Backdrop(scene: Scene) {
     :party => <fourth_chapter.Party/>
     :quarrel => <fourth_chapter.Quarrel/>
     :exam => <fourth_chapter.Exam/>
-    else => {}
+    :sleet => <last_chapter.Sleet/>
+    :tram => <last_chapter.Trams/>
+    :wheel => <last_chapter.Wheel/>
+    :shifts => <last_chapter.Shifts/>
+    :kitchen => <last_chapter.Kitchen/>
   }
 }

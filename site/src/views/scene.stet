@@ -6,6 +6,7 @@ import ../rules/habits { Kind }
 import ../session
 import ../story/narration
 import ../story/telling { telling }
+import ./last_chapter { Onlooker, Timekeeper }
 import ./menu { Menu, MoveButton }
 
 pub view ScenePage() {
@@ -13,7 +14,8 @@ pub view ScenePage() {
 
   <Picture key={@scene} game={session.game} description={narration.caption(session.game)}/>
   <News/>
-  <div class="words">
+  if session.game.allows(:time_passes) { <Timekeeper/> }
+  <div class="words" aria-live={if session.game.is_last_chapter() { "polite" } else { "off" }}>
     <hgroup>
       <h2 id="scene-title" tabindex="-1">{telling(@scene).title}</h2>
       <p class="tag" class.hers={session.game.is_hers()}>
@@ -24,7 +26,7 @@ pub view ScenePage() {
     match session.game.stage {
       :deciding => {
         <p class="prose">{telling(@scene).setup}</p>
-        <Menu/>
+        if session.game.is_last_chapter() { <Onlooker/> } else { <Menu/> }
       }
       :wobbling(turn) => {
         <Result turn={turn}/>

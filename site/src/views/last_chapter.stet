@@ -1,0 +1,69 @@
+// The last chapter, which has no buttons. The clock turns its pages.
+import ../rules/game { Stage }
+import ../session
+import ../story/narration
+import ../story/telling { telling }
+
+// How long each stage stays up, which is enough for an unhurried reader.
+pub table reading_time(stage: Stage) -> Duration {
+  :last_word    => 20s
+  :by_the_phone => 11s
+  else          => 9s
+}
+
+pub view Timekeeper() {
+  live moment = (session.game.scene, session.game.stage)
+
+  task turn_pages {
+    restart on @moment
+
+    // Her day waits while nobody is watching.
+    loop {
+      while not Window.is_visible() { await Window.wait_for(["visibilitychange"]) }
+      await sleep(reading_time(session.game.stage))
+      if Window.is_visible() { break }
+    }
+
+    session.play(:time_passes)
+  }
+
+  <div
+    class="hourglass"
+    key={"{@moment}"}
+    style.animation-duration="{reading_time(session.game.stage).ms()}ms"
+  ></div>
+}
+
+// What stands where the menu used to be.
+pub view Onlooker() {
+  <ul class="options">
+    for option in telling(session.game.scene).options key option.label {
+      <li>{option.label}</li>
+    }
+  </ul>
+  <p class="aside">"There’s nothing for you to press. Watch."</p>
+}
+
+// The day so far stays on the page, for anyone who reads more slowly than the clock.
+pub view Diary() {
+  live turns = session.game.turns.filter(turn => turn.scene.chapter == :last)
+
+  if not @turns.is_empty() {
+    <section class="diary" aria-label="Her day so far">
+      <h2>"Her day so far"</h2>
+      <ol>
+        for turn in @turns key turn.scene {
+          told = telling(turn.scene)
+          <li>
+            <h3>{told.title}</h3>
+            <strong>{told.options[turn.pick].label}</strong>
+            <p>{told.options[turn.pick].result}</p>
+            <small class="outcome-{turn.outcome().name}">
+              {narration.outcome_label(turn.outcome())}
+            </small>
+          </li>
+        }
+      </ol>
+    </section>
+  }
+}
