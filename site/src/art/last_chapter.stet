@@ -41,7 +41,7 @@ view Boot() {
 }
 
 pub view Trams() {
-  <Outdoors sky="fog"/>
+  <Outdoors sky="fog" hills="fog" land="fog"/>
   <Skyline paint="gray" windows="cream"/>
   <path class="slate line" stroke-width="2" d="M0 40q200 30 400 0q200 30 400 0"/>
   <Pavement/>

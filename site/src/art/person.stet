@@ -14,6 +14,7 @@ pub table Pose | mouth: Str         | left: Arm = hanging | right: Arm = hanging
   reaching     | "M-2 10q5 5 11 0"  | _                   | held_out
   worried      | "M1 13q3 -3 7 0"   | _                   | held_out
   phoning      | "M-2 10q5 6 11 0"  | _                   | to_ear
+  confiding    | "M1 13q3 -3 7 0"   | hugging             | to_ear
 }
 
 data Arm { elbow: (F64, F64), hand: (F64, F64) }
@@ -109,7 +110,7 @@ view Head(hair: Hair, pose: Pose) {
     }
   </g>
   if pose == :upset { <path class="water" d="M-7 6q-5 8 0 9q5-1 0-9"/> }
-  if pose == :phoning {
+  if pose is :phoning | :confiding {
     <rect class="ink" x="22" y="-12" width="10" height="28" rx="3" transform="rotate(12 26 0)"/>
   }
 }

@@ -89,6 +89,7 @@ pub fn Game.new() -> Game {
 }
 
 pub fn Game.is_last_chapter(self) -> Bool { @scene.chapter == :last }
+pub fn Game.is_evening(self) -> Bool { @stage is :by_the_phone | :last_word | :over }
 pub fn Game.is_hers(self) -> Bool { @custody.is_hers(@scene.kind()) }
 
 // What she'll do if you say nothing.

@@ -4,8 +4,9 @@ import ./habits { Outcome, Pick }
 import ./plot { outcome_of }
 
 // A wise parent always advises the best option, and a patient one does so only in the second
-// chapter. A rescuer stays quiet, but steps in whenever that's possible.
-pub type Parent = quiet | controlling | wise | foolish | patient | rescuer
+// chapter. A rescuer stays quiet, but steps in whenever that's possible. A fashionable parent
+// only advises on clothes, and a fussing one does that and rescues too.
+pub type Parent = quiet | controlling | wise | foolish | patient | rescuer | fashionable | fussing
 
 fn option_going(game: Game, outcome: Outcome) -> Pick {
   found = game.scene.options.find_where(habit => outcome_of(habit) == outcome)
@@ -18,6 +19,7 @@ fn Parent.decision(self, game: Game) -> Move {
     :controlling if not game.is_hers() => :choose(best)
     :wise => :advise(best)
     :patient if game.scene.chapter == :second => :advise(best)
+    :fashionable | :fussing if game.scene.kind() == :clothes => :advise(best)
     :foolish => :advise(option_going(game, :badly))
     else => :stay_quiet
   }
@@ -27,7 +29,7 @@ pub fn Parent.next_move(self, game: Game) -> Move {
   if game.is_last_chapter() { return :time_passes }
   match game.stage {
     :deciding => @decision(game)
-    :wobbling(_) => if self == :rescuer { :step_in } else { :let_her_feel_it }
+    :wobbling(_) => if self is :rescuer | :fussing { :step_in } else { :let_her_feel_it }
     else => :turn_page
   }
 }

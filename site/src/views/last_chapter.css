@@ -13,3 +13,8 @@
 .diary strong { font-size: .85rem }
 .diary p { flex: auto; font: .95rem/1.35 var(--serif) }
 .diary small { color: var(--tone); font-weight: 600 }
+
+.last-words { justify-items: center; max-width: 38rem; margin: 0 auto; padding-block: 2rem; text-align: center }
+.last-words > * { animation: arrive 1.5s backwards }
+.last-words .prose { font-size: 1.25rem }
+.last-words .thinking { animation-delay: 2.5s }

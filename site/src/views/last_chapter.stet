@@ -1,6 +1,9 @@
 // The last chapter, which has no buttons. The clock turns its pages.
+import ../art/evening { Evening }
+import ../rules/ending { contact, last_day }
 import ../rules/game { Stage }
 import ../session
+import ../story/endings
 import ../story/narration
 import ../story/telling { telling }
 
@@ -66,4 +69,25 @@ pub view Diary() {
       </ol>
     </section>
   }
+}
+
+pub view LastPage() {
+  live game = session.game
+  live has_decided = @game.stage != :by_the_phone
+
+  <Evening contact={if @has_decided { contact(@game.mind) } else { none }} day={last_day(@game)}/>
+  if @game.allows(:time_passes) { <Timekeeper/> }
+  <div class="words last-words" aria-live="polite">
+    if @has_decided {
+      ending = endings.ending_of(@game)
+      <h2 id="scene-title" tabindex="-1">{ending.title}</h2>
+      <p class="prose">{ending.words}</p>
+    } else {
+      <h2 id="scene-title" tabindex="-1">"Ten at Night"</h2>
+      <p class="prose">
+        "{endings.evening(last_day(@game))} She has the phone in her hand, and her thumb is over the word Home."
+      </p>
+      <p class="thinking">{endings.weighing(@game)}</p>
+    }
+  </div>
 }

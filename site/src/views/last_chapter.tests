@@ -1,5 +1,6 @@
 import test_tabs { css, open_tab, wait }
 import ../playing { open_after }
+import ../rules/parents { Parent }
 
 with test_tabs
 
@@ -43,4 +44,33 @@ test "two tabs don't make her day go twice as fast" {
   expect tab.texts(css("#scene-title")) == ["Half Past Eight"]
   expect other.texts(css("#scene-title")) == ["Half Past Eight"]
   expect tab.count(css(".diary li")) == 1
+}
+
+test "there isn't a single control from the first scene of the chapter to its last word" {
+  tab = open_after(:patient, game => game.scene == :exam and game.stage != :deciding)
+  controls = css("button, a, input, select, summary")
+  expect tab.count(controls) > 0
+  tab.click("Turn the page")
+  always(() => tab.count(controls) == 0, () => wait(118s))
+  expect tab.texts(css("#scene-title")) == ["She Calls"]
+}
+
+const six_endings: List<(Parent, Text, Text)> = [
+  (:patient, "She Calls", "you were right about clothes, friends, routes, money and time."),
+  (:wise, "She Calls for Help", "you were right about clothes, friends, routes, money and time."),
+  (:fashionable, "She Sends a Picture", "you were right about clothes, at least."),
+  (:fussing, "She Almost Calls", "you were right about clothes, at least."),
+  (:foolish, "She Doesn’t Call", "and of how they turned out."),
+  (:rescuer, "She Puts the Phone Down", "finds that she doesn’t know."),
+]
+
+test "each of the six endings can be reached, and isn't given away early" {
+  (parent, title, thought) = six_endings[each(0..6)]
+  tab = open_after(parent, game => game.stage == :by_the_phone)
+  expect tab.texts(css("#scene-title")) == ["Ten at Night"]
+  expect tab.has_text(css(".thinking"), thought) and tab.count(css(".connection, .note")) == 0
+  wait(12s)
+  expect tab.texts(css("#scene-title")) == [title]
+  expect (tab.count(css(".connection")) == 1) == (parent is :patient | :wise)
+  expect (tab.count(css(".note")) == 1) == (parent is :fashionable | :fussing)
 }

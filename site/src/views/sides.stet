@@ -47,8 +47,7 @@ pub view Sides() {
 
 view Card(kind: Kind) {
   live game = session.game
-  live is_current =
-    @game.scene.kind() == kind and @game.stage is :deciding | :wobbling(_) | :settled(_)
+  live is_current = @game.scene.kind() == kind and not @game.is_evening()
 
   <div
     id="card-{kind.name}"
