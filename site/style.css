@@ -30,9 +30,6 @@ li { margin: 0 }
 
 .book { max-width: 80.5rem; margin: 0 auto; padding: 0 1rem 2rem }
 
-.masthead { display: flex; align-items: center; gap: 1.5rem; min-height: 3.75rem }
-.masthead h1 { font-size: 1.25rem; font-style: italic; white-space: nowrap }
-
 .spread { --side: 13.5rem; display: grid; grid-template-columns: var(--side) minmax(0, 1fr) var(--side); gap: .75rem }
 
 .sheet {

@@ -1,21 +1,34 @@
 // Letting Go of the Seat: a picture book about raising a daughter, in which the choices run out.
 import widgets/dialog
-import ./session
+import ./session { Daughter }
+import ./views/cover { Cover }
 import ./views/last_chapter { Diary, LastPage }
+import ./views/masthead { Masthead }
 import ./views/scene { ScenePage }
 import ./views/sides { Sides, Tokens }
 
+// No childhood is thrown away without a yes.
+claim before session.forget() { dialog.confirm returned true }
+
 view Page() {
   <div id="top" class="book">
-    <header class="masthead"><h1>"Letting Go of the Seat"</h1></header>
-    <main class="spread">
-      <Tokens/>
-      <article class="sheet">
-        if session.game.is_evening() { <LastPage/> } else { <ScenePage/> }
-      </article>
-      <Sides/>
-    </main>
-    <Diary/>
+    if session.daughter is some(daughter) { <Story daughter={daughter}/> } else { <Cover/> }
     <dialog.ConfirmDialog/>
+  </div>
+}
+
+view Story(daughter: Daughter) {
+  <div class="coloring-{daughter.coloring.name}">
+    <Masthead/>
+    <main>
+      <div class="spread">
+        <Tokens/>
+        <article class="sheet">
+          if session.game.is_evening() { <LastPage/> } else { <ScenePage/> }
+        </article>
+        <Sides name={daughter.name}/>
+      </div>
+      <Diary/>
+    </main>
   </div>
 }

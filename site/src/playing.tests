@@ -3,9 +3,13 @@ import json
 import test_tabs { BrowserTab, css, open_tab }
 import ./rules/game { Game }
 import ./rules/parents { Parent }
-import ./session { Saved }
+import ./session { Daughter, Saved }
 
-pub fn open_book() -> BrowserTab { open_tab("/") }
+pub fn open_book() -> BrowserTab {
+  tab = open_tab("/")
+  tab.click("Take hold of the seat")
+  tab
+}
 
 // Lets her choose, and leaves her with the result.
 pub fn stay_quiet(tab: BrowserTab) {
@@ -24,8 +28,10 @@ pub fn stay_quiet_until(tab: BrowserTab, title: Str) {
 
 // Opens the book where a parent's play has brought it.
 pub fn open_after(parent: Parent, is_done: fn(Game) -> Bool) -> BrowserTab {
-  tab = open_book()
-  tab.store(:local, "childhood", json.encode(Saved { moves: parent.moves_until(is_done) }))
+  tab = open_tab("/")
+  daughter = Daughter { name: "Wren", coloring: :tan }
+  saved = Saved { daughter, moves: parent.moves_until(is_done) }
+  tab.store(:local, "childhood", json.encode(saved))
   tab.reload()
   tab
 }

@@ -5,26 +5,45 @@ pub type Hair = bunches | ponytail | bob | bun | short | puffs
 
 // Each pose gives a mouth, and a hand and an elbow for each arm. Those are measured from the
 // shoulder, in arm's lengths, with x running away from the body.
-pub table Pose | mouth: Str         | left: Arm = hanging | right: Arm = hanging {
+pub table Pose | mouth: Str         | left: Limb = hanging | right: Limb = hanging {
   calm         | "M-2 10q5 5 11 0"
-  wondering    | "M2 12q3 2 6 0"    | _                   | pointing
-  delighted    | "M-3 8q7 13 14 0z" | raised              | raised
+  wondering    | "M2 12q3 2 6 0"    | _                    | pointing
+  delighted    | "M-3 8q7 13 14 0z" | raised               | raised
   flat         | "M-1 12h9"
-  upset        | "M-2 14q5 -6 11 0" | hugging             | hugging
-  reaching     | "M-2 10q5 5 11 0"  | _                   | held_out
-  worried      | "M1 13q3 -3 7 0"   | _                   | held_out
-  phoning      | "M-2 10q5 6 11 0"  | _                   | to_ear
-  confiding    | "M1 13q3 -3 7 0"   | hugging             | to_ear
+  upset        | "M-2 14q5 -6 11 0" | hugging              | hugging
+  reaching     | "M-2 10q5 5 11 0"  | _                    | held_out
+  worried      | "M1 13q3 -3 7 0"   | _                    | held_out
+  phoning      | "M-2 10q5 6 11 0"  | _                    | to_ear
+  confiding    | "M1 13q3 -3 7 0"   | hugging              | to_ear
 }
 
-data Arm { elbow: (F64, F64), hand: (F64, F64) }
+pub data Limb { joint: (F64, F64), end: (F64, F64) }
 
-const hanging = Arm { elbow: (0.3, 0.4), hand: (0.3, 0.95) }
-const pointing = Arm { elbow: (0.5, 0.35), hand: (0.95, -0.05) }
-const raised = Arm { elbow: (0.65, -0.05), hand: (0.85, -0.7) }
-const hugging = Arm { elbow: (0.5, 0.75), hand: (-0.15, 0.55) }
-const held_out = Arm { elbow: (0.35, 0.55), hand: (0.9, 0.6) }
-const to_ear = Arm { elbow: (0.75, 0.35), hand: (0.25, -0.35) }
+fn Limb.tip(self, length: F64) -> (F64, F64) { (@end.0 * length, @end.1 * length) }
+
+fn Limb.curve(self, length: F64) -> Text {
+  "M0 0Q{@joint.0 * length} {@joint.1 * length} {@tip(length).0} {@tip(length).1}"
+}
+
+const hanging = Limb { joint: (0.3, 0.4), end: (0.3, 0.95) }
+const pointing = Limb { joint: (0.5, 0.35), end: (0.95, -0.05) }
+const raised = Limb { joint: (0.65, -0.05), end: (0.85, -0.7) }
+const hugging = Limb { joint: (0.5, 0.75), end: (-0.15, 0.55) }
+const held_out = Limb { joint: (0.35, 0.55), end: (0.9, 0.6) }
+const to_ear = Limb { joint: (0.75, 0.35), end: (0.25, -0.35) }
+
+// Knees and ankles are measured from the hip, in leg's lengths.
+pub table Stance | back: Limb | front: Limb {
+  standing       | straight   | straight
+  running        | trailing   | leading
+  pedaling       | pushing    | lifting
+}
+
+const straight = Limb { joint: (0.0, 0.5), end: (0.0, 1.0) }
+const trailing = Limb { joint: (-0.05, 0.7), end: (-0.55, 0.8) }
+const leading = Limb { joint: (0.55, 0.35), end: (0.4, 0.97) }
+const pushing = Limb { joint: (0.7, 0.35), end: (0.5, 1.25) }
+const lifting = Limb { joint: (0.95, -0.05), end: (0.5, 0.8) }
 
 pub const adult = 30
 
@@ -38,14 +57,21 @@ fn body_length(age: Int) -> F64 { 46.0 + 2.0 * growth(age) }
 
 pub fn height(age: Int) -> F64 { leg_length(age) + body_length(age) + 52.0 }
 
-pub view Person(age: Int, hair: Hair, top: Literal, pose: Pose = :calm, legs: Literal = "navy") {
+pub view Person(
+  age: Int,
+  hair: Hair,
+  top: Literal,
+  pose: Pose = :calm,
+  legs: Literal = "navy",
+  stance: Stance = :standing,
+) {
   live hip = -leg_length(age)
   live neck = @hip - body_length(age)
   live head_size = 1.08 - growth(age) * 0.011
 
-  <ellipse class="shade" rx="30" ry="5"/>
-  <path class="{legs} line" stroke-width="12" d="M-9 {@hip}V-9M9 {@hip}V-9"/>
-  <path class="ink" d="M-17 0v-4a7 7 0 0 1 7-7h3q9 2 9 11zM2 0v-4a7 7 0 0 1 7-7h3q11 2 11 11z"/>
+  if stance == :standing { <ellipse class="shade" rx="30" ry="5"/> }
+  <g transform="translate(-9 {@hip})"><Leg leg={stance.back} age={age} paint={legs}/></g>
+  <g transform="translate(9 {@hip})"><Leg leg={stance.front} age={age} paint={legs}/></g>
   <g transform="translate(0 {@neck - 22.0}) scale({@head_size})"><BackHair hair={hair}/></g>
   <path
     class="{top} soft"
@@ -59,14 +85,23 @@ pub view Person(age: Int, hair: Hair, top: Literal, pose: Pose = :calm, legs: Li
   <g transform="translate(15 {@neck + 13.0})"><Sleeve arm={pose.right} age={age} top={top}/></g>
 }
 
-view Sleeve(arm: Arm, age: Int, top: Literal) {
+view Sleeve(arm: Limb, age: Int, top: Literal) {
   live length = body_length(age) * 0.8
-  live hand = (arm.hand.0 * @length, arm.hand.1 * @length)
-  live curve = "M0 0Q{arm.elbow.0 * @length} {arm.elbow.1 * @length} {@hand.0} {@hand.1}"
+  live curve = arm.curve(@length)
 
   <path class="shade line" stroke-width="13" d={@curve}/>
   <path class="{top} line" stroke-width="11" d={@curve}/>
-  <circle class="skin" cx={@hand.0} cy={@hand.1} r="6.5"/>
+  <circle class="skin" cx={arm.tip(@length).0} cy={arm.tip(@length).1} r="6.5"/>
+}
+
+view Leg(leg: Limb, age: Int, paint: Literal) {
+  live length = leg_length(age) - 9.0
+
+  <path class="{paint} line" stroke-width="12" d={leg.curve(@length)}/>
+  <path
+    class="ink"
+    d="M{leg.tip(@length).0 - 7.0} {leg.tip(@length).1 + 9.0}v-4a7 7 0 0 1 7-7h2q9 2 9 11z"
+  />
 }
 
 view BackHair(hair: Hair) {

@@ -9,10 +9,11 @@
   pointer-events: none;
 }
 
-.side-of-page { grid-row: 1; padding: .7rem .9rem; border-radius: 14px }
+.side-of-page { min-width: 0; grid-row: 1; padding: .7rem .9rem; border-radius: 14px }
 .side-of-page.yours { grid-column: 1; background: var(--yours-wash); color: var(--yours) }
 .side-of-page.hers { grid-column: 2; background: var(--hers-wash); color: var(--hers) }
 h2 { display: flex; align-items: baseline; justify-content: space-between; font-size: 1.35rem; font-style: italic }
+h2 span { overflow: hidden; padding-right: .3rem; text-overflow: ellipsis; white-space: nowrap }
 h2 small { color: inherit; font-size: 1rem }
 
 ul { display: grid; grid-area: 1 / 1 / 2 / 3; gap: .6rem; align-content: start; padding: 3.1rem .6rem .6rem }

@@ -31,12 +31,14 @@ action offer(kind: Kind) {
   }
 }
 
-pub view Sides() {
+pub view Sides(name: Str) {
   live custody = session.game.custody
 
   <section class="sides" aria-label="Who decides what">
     <div class="side-of-page yours"><h2>"Yours " <small>{@custody.yours().size}</small></h2></div>
-    <div class="side-of-page hers"><h2>"Hers " <small>{@custody.hers().size}</small></h2></div>
+    <div class="side-of-page hers">
+      <h2><span>"{name}’s "</span> <small>{@custody.hers().size}</small></h2>
+    </div>
     <ul>
       for kind in Kind.all {
         <li class="lane"><Card kind={kind}/></li>

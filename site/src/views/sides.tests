@@ -10,7 +10,7 @@ fn hand_over(tab: BrowserTab, kind: Str) {
 
 test "everything starts on your side" {
   tab = open_book()
-  expect tab.texts(css(".side-of-page h2")) == ["Yours 5", "Hers 0"]
+  expect tab.texts(css(".side-of-page h2")) == ["Yours 5", "Wren’s 0"]
   expect tab.texts(css(".holder"))
     == ["Yours until 9", "Yours until 11", "Yours until 13", "Yours until 15", "Yours until 17"]
 }
@@ -23,7 +23,7 @@ test "handing a kind over takes its choices off the menu, for good" {
     == ["Anything in the whole drawer? You have handed over clothes."]
   tab.reload()
   expect tab.texts(css(".kind.hers h3")) == ["Clothes"]
-  expect tab.texts(css(".side-of-page h2")) == ["Yours 4", "Hers 1"]
+  expect tab.texts(css(".side-of-page h2")) == ["Yours 4", "Wren’s 1"]
   expect tab.count(css(".options .choose")) == 0 and tab.count(css(".options .advise")) == 3
   expect not tab.is_visible("Hand over clothes") and tab.is_visible("Hand over money")
   tab.click("Stay quiet")

@@ -1,0 +1,29 @@
+import test_tabs { css, open_tab }
+
+with test_tabs
+
+test "she has the name and coloring that you give her" {
+  tab = open_tab("/")
+  tab.type("Her name", "  Inés ")
+  tab.click("deep")
+  tab.press_in("Her name", "enter")
+  tab.reload()
+  expect tab.texts(css(".side-of-page.hers h2")) == ["Inés’s 0"]
+  expect tab.count(css(".coloring-deep .picture")) == 1
+}
+
+test "a blank name becomes the suggested one" {
+  tab = open_tab("/")
+  tab.type("Her name", "   ")
+  tab.click("Take hold of the seat")
+  expect tab.texts(css(".side-of-page.hers h2")) == ["Wren’s 0"]
+}
+
+test "the longest name fits a small phone" {
+  tab = open_tab("/")
+  tab.resize(320, 640)
+  expect not tab.overflows_horizontally(css("html"))
+  tab.type("Her name", "W".repeat(20))
+  tab.click("Take hold of the seat")
+  expect not tab.overflows_horizontally(css("html"))
+}
