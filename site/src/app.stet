@@ -4,6 +4,7 @@ import ./session { Daughter }
 import ./views/cover { Cover }
 import ./views/last_chapter { Diary, LastPage }
 import ./views/masthead { Masthead }
+import ./views/notebook { Notebook }
 import ./views/scene { ScenePage }
 import ./views/sides { Sides, Tokens }
 
@@ -29,6 +30,7 @@ view Story(daughter: Daughter) {
         <Sides name={daughter.name}/>
       </div>
       <Diary/>
+      <Notebook name={daughter.name}/>
     </main>
   </div>
 }
