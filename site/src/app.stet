@@ -1,6 +1,7 @@
 // Letting Go of the Seat: a picture book about raising a daughter, in which the choices run out.
 import widgets/dialog
 import ./session { Daughter }
+import ./views/album { Album }
 import ./views/cover { Cover }
 import ./views/last_chapter { Diary, LastPage }
 import ./views/masthead { Masthead }
@@ -29,6 +30,7 @@ view Story(daughter: Daughter) {
         </article>
         <Sides name={daughter.name}/>
       </div>
+      if session.game.stage == :over { <Album/> }
       <Diary/>
       <Notebook name={daughter.name}/>
     </main>

@@ -52,8 +52,8 @@ pub view Diary() {
   live turns = session.game.turns.filter(turn => turn.scene.chapter == :last)
 
   if not @turns.is_empty() {
-    <section class="diary" aria-label="Her day so far">
-      <h2>"Her day so far"</h2>
+    <section class="diary" aria-label="Her day">
+      <h2>"Her day"</h2>
       <ol>
         for turn in @turns key turn.scene {
           told = telling(turn.scene)
@@ -71,6 +71,11 @@ pub view Diary() {
   }
 }
 
+fn look_back() {
+  Window.scroll_into_view("album")
+  Window.focus("album-title")
+}
+
 pub view LastPage() {
   live game = session.game
   live has_decided = @game.stage != :by_the_phone
@@ -82,6 +87,9 @@ pub view LastPage() {
       ending = endings.ending_of(@game)
       <h2 id="scene-title" tabindex="-1">{ending.title}</h2>
       <p class="prose">{ending.words}</p>
+      if @game.stage == :over {
+        <button type="button" class="quietly" on.click={look_back()}>"Look back"</button>
+      }
     } else {
       <h2 id="scene-title" tabindex="-1">"Ten at Night"</h2>
       <p class="prose">

@@ -37,7 +37,13 @@ pub view Masthead() {
   <header>
     <hgroup>
       <h1>"Letting Go of the Seat"</h1>
-      <p id="chapter">"Chapter {@game.scene.chapter.number} · {@game.scene.chapter.title}"</p>
+      <p id="chapter">
+        if @game.stage == :over {
+          "The End"
+        } else {
+          "Chapter {@game.scene.chapter.number} · {@game.scene.chapter.title}"
+        }
+      </p>
     </hgroup>
     <div class="road" role="img" aria-label="Scene {Int(@game.scene) + 1} of {Scene.all.size}">
       <svg

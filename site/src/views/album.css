@@ -1,0 +1,45 @@
+.album { display: grid; gap: 1rem; margin-top: 1.5rem; padding: 1.5rem clamp(1rem, 4vw, 3rem); animation: arrive 1s }
+h2 { font-size: 1.6rem; font-style: italic }
+h2, .prose { text-align: center }
+
+.chart { --labels: 11.5rem; display: grid; gap: .7rem; padding-right: 1rem }
+.lifeline { display: grid; grid-template-columns: var(--labels) 1fr; align-items: center }
+h3 { display: flex; align-items: center; gap: .4rem; font-size: 1.02rem }
+h3 small { color: var(--hers); font: .75rem var(--font-sans) }
+
+.years { position: relative; height: 2rem; margin-left: 1rem }
+.years::before {
+  content: "";
+  position: absolute;
+  inset: .75rem 0;
+  border-radius: 1rem;
+  background: linear-gradient(90deg, #8fb0d3 var(--crossing), #f3a48f var(--crossing));
+}
+.mark {
+  position: absolute;
+  display: grid;
+  place-items: center;
+  width: 2rem;
+  height: 2rem;
+  margin-left: -1rem;
+  border: 2px solid var(--paper);
+  border-radius: 50%;
+  background: var(--tone);
+  color: white;
+}
+
+.ages { position: relative; height: 1.2rem; margin-left: calc(var(--labels) + 1rem); color: var(--faint-ink); font-size: .8rem }
+.ages span { position: absolute; translate: -50% 0 }
+
+.legend { display: flex; flex-wrap: wrap; justify-content: center; gap: .3rem 1.1rem; color: var(--faint-ink); font-size: .8rem }
+.legend li { display: flex; align-items: center; gap: .3rem }
+
+.figures { display: grid; grid-template-columns: repeat(auto-fit, minmax(14rem, 1fr)); gap: 1rem 2rem; padding-top: 1rem; border-top: 1px solid var(--rule); text-align: center }
+.figures strong { display: block; color: var(--hers); font: 700 1.9rem var(--serif) }
+button { justify-self: center }
+
+@media (max-width: 40rem) {
+  .chart { --labels: 0rem }
+  .lifeline { grid-template-columns: 1fr }
+  .mark { scale: .8 }
+}

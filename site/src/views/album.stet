@@ -1,0 +1,128 @@
+// Looking back, once the last chapter is over: the whole childhood on one chart.
+import icons { Icon }
+import widgets/tooltips
+import ../rules/ending { kinds_for_a_call, last_day_mishaps, trusted_kinds }
+import ../rules/game { Game, Turn }
+import ../rules/habits { Kind, Outcome }
+import ../rules/plot { Scene }
+import ../session
+import ../story/endings { listed }
+import ../story/narration
+import ../story/telling { telling }
+import ./masthead
+import ./sides { KindIcon }
+
+table Part     | label: Str {
+  chose        | "You chose"
+  advised      | "You advised"
+  stayed_quiet | "You stayed quiet"
+  rescued      | "You stepped in"
+  far_away     | "You weren’t there"
+}
+
+fn your_part(turn: Turn) -> Part {
+  if turn.scene.chapter == :last { return :far_away }
+  if turn.was_rescued { return :rescued }
+  match turn.role {
+    :chose => :chose
+    :advised(_) => :advised
+    :stayed_quiet => :stayed_quiet
+  }
+}
+
+fn percent_at(age: Int) -> F64 {
+  F64(age - Scene.socks.age) * 100.0 / F64(Scene.kitchen.age - Scene.socks.age)
+}
+
+fn letting_go(game: Game) -> Text {
+  handed = Kind.all.filter(kind => game.custody.handover(kind)?.passing == :handed)
+  taken = Kind.all.filter(kind => not handed.has(kind))
+  if handed.is_empty() { return "You handed nothing over. She took it all anyway." }
+
+  if taken.is_empty() {
+    return "You handed over everything before she had to take it."
+  }
+
+  "You handed over {listed(handed)}. She took {listed(taken)}."
+}
+
+pub view Album() {
+  live game = session.game
+  live trusted = trusted_kinds(@game.mind).size
+
+  <section id="album" class="sheet album" aria-labelledby="album-title">
+    <h2 id="album-title" tabindex="-1">"Looking back"</h2>
+    <p class="prose">{letting_go(@game)}</p>
+    <div class="chart">
+      for kind in Kind.all { <Lifeline kind={kind}/> }
+      <div class="ages" aria-hidden="true">
+        for age in 3..=19 by 4 { <span style.left="{percent_at(age)}%">{age}</span> }
+      </div>
+    </div>
+    <Legend/>
+    <ul class="figures">
+      <li>
+        <strong>"{@trusted} of 5"</strong>
+        " kinds in which she would ask your advice. It takes {kinds_for_a_call} for her to call, and 1 for her to write."
+      </li>
+      <li>
+        <strong>{@game.mind.memories.size}</strong>
+        " lessons that she felt for herself, {@game.mind.memories.count((_, memory) => memory.outcome == :badly)} of them the hard way."
+      </li>
+      <li>
+        <strong>"{last_day_mishaps(@game)} of 5"</strong>
+        " choices went badly on her day alone. She never repeats a mistake that she has felt."
+      </li>
+    </ul>
+    <button type="button" class="onward" on.click={masthead.start_over()}>"Raise another"</button>
+    <tooltips.Tooltips/>
+  </section>
+}
+
+view Lifeline(kind: Kind) {
+  handover = session.game.custody.handover(kind) else return
+
+  <div id="lifeline-{kind.name}" class="lifeline">
+    <h3><KindIcon kind={kind}/>{kind.label} <small>" hers at {handover.scene.age}"</small></h3>
+    <div class="years" style.--crossing="{percent_at(handover.scene.age)}%">
+      for turn in session.game.turns key turn.scene {
+        if turn.scene.kind() == kind { <Mark turn={turn}/> }
+      }
+    </div>
+  </div>
+}
+
+view Mark(turn: Turn) {
+  live told = telling(turn.scene)
+  live summary = "Age {turn.scene.age}: {@told.options[turn.pick].label}. {your_part(turn).label}. {narration.outcome_label(turn.outcome())}."
+
+  <span
+    class="mark outcome-{turn.outcome().name}"
+    style.left="{percent_at(turn.scene.age)}%"
+    role="img"
+    tabindex="0"
+    aria-label={@summary}
+    data-tip={@summary}
+  >
+    <PartIcon part={your_part(turn)}/>
+  </span>
+}
+
+view PartIcon(part: Part) {
+  match part {
+    :chose => <Icon name={icons.hand}/>
+    :advised => <Icon name={icons.message_circle}/>
+    :stayed_quiet => <Icon name={icons.ear}/>
+    :rescued => <Icon name={icons.life_buoy}/>
+    :far_away => <Icon name={icons.bike}/>
+  }
+}
+
+view Legend() {
+  <ul class="legend">
+    for part in Part.all { <li><PartIcon part={part}/>{part.label}</li> }
+    for outcome in Outcome.all {
+      <li><span class="pip outcome-{outcome.name}"></span>{narration.outcome_label(outcome)}</li>
+    }
+  </ul>
+}

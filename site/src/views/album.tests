@@ -1,0 +1,45 @@
+import test_tabs { css, wait }
+import ../playing { open_after }
+import ../rules/game { replay }
+
+with test_tabs
+
+test "the album opens only after her last word, and adds up the childhood" {
+  tab = open_after(:wise, game => game.stage == :last_word)
+  expect not tab.is_visible("Looking back")
+  wait(21s)
+  tab.click("Look back")
+  expect tab.is_focused(css("#album-title"))
+
+  // She felt the 15 good habits that come up in childhood, and then three mistakes on her own.
+  expect tab.texts(css(".figures strong")) == ["5 of 5", "18", "3 of 5"]
+  expect tab.has_text(css(".figures"), "3 of them the hard way")
+  tab.click("Raise another")
+  tab.click("Forget it, and start over")
+  expect tab.is_visible("Take hold of the seat")
+}
+
+test "the chart shows when each kind crossed, and your part in each scene" {
+  tab = open_after(:controlling, game => game.stage == :over)
+  expect tab.texts(css(".lifeline small"))
+    == ["hers at 7", "hers at 9", "hers at 9", "hers at 11", "hers at 13"]
+  expect tab.count(css(".mark")) == 25
+  expect tab.attribute(css("#lifeline-money .mark:nth-of-type(2)"), "aria-label")
+    == "Age 8: Fill a jar for six weeks. You chose. Went well."
+  expect tab.attribute(css("#lifeline-money .mark:nth-of-type(3)"), "aria-label")
+    == "Age 12: Twelve mystery boxes. You stayed quiet. Went badly."
+
+  // Eleven is halfway from three to nineteen.
+  expect (tab.attribute(css("#lifeline-money .years"), "style") else "").contains("50%")
+  expect (tab.attribute(css("#lifeline-clothes .mark:nth-of-type(3)"), "style") else "").contains(
+    "50%"
+  )
+}
+
+test "it says what you handed over and what she took" {
+  expect letting_go(replay([])) == "You handed nothing over. She took it all anyway."
+  expect letting_go(replay([:hand_over(:time), :hand_over(:friends)]))
+    == "You handed over friends and time. She took clothes, routes and money."
+  expect letting_go(replay(Kind.all.map(kind => :hand_over(kind))))
+    == "You handed over everything before she had to take it."
+}
