@@ -1,0 +1,85 @@
+import test_tabs { css, open_tab, wait }
+import ./playing { open_after, open_book, stay_quiet, stay_quiet_until }
+
+with test_tabs
+
+test "a double click makes one move, and not a second on the next screen" {
+  tab = open_book()
+  tab.double_click("Stay quiet")
+  expect tab.is_visible("Produce the spare pair")
+  tab.double_click("Stay close, and let her feel it")
+  expect tab.texts(css("#scene-title")) == ["The Sock Drawer"]
+  tab.double_click("Turn the page")
+  expect tab.texts(css("#scene-title")) == ["Three Ways to the Park"]
+    and tab.is_visible("Stay quiet")
+}
+
+test "two tabs raise the same daughter" {
+  one = open_book()
+  other = open_tab("/")
+  one.click("Advise: Two odd wool socks")
+  other.click("Turn the page")
+  expect one.texts(css("#scene-title")) == ["Three Ways to the Park"]
+}
+
+test "a handover that's confirmed after she has taken the kind changes nothing" {
+  one = open_after(:quiet, game => game.scene == :volcano)
+  other = open_tab("/")
+  one.click("Hand over clothes")
+  stay_quiet_until(other, "The Sign-Up Sheets")
+  one.click("Let go")
+  expect one.texts(css("#card-clothes .holder")) == ["She took it at 9"]
+}
+
+test "a save that has been edited can't take a kind back" {
+  tab = open_tab("/")
+  tab.store(
+    :local,
+    "childhood",
+    `{"daughter":{"name":"Jo","coloring":"tan"},"moves":[{"hand_over":"clothes"},{"choose":2}]}`,
+  )
+  tab.reload()
+  expect tab.texts(css(".kind.hers h3")) == ["Clothes"] and tab.is_visible("Stay quiet")
+}
+
+test "a save that can't be read opens at the cover" {
+  tab = open_tab("/")
+  tab.store(
+    :local,
+    "childhood",
+    `{"daughter":{"name":"Jo","coloring":"tan"},"moves":[{"choose":7}]}`,
+  )
+  tab.reload()
+  tab.click("Take hold of the seat")
+  expect tab.is_visible("Stay quiet")
+}
+
+test "the story goes on when the browser can't save" {
+  tab = open_tab("/")
+  tab.set_storage_full(true)
+  tab.click("Take hold of the seat")
+  stay_quiet_until(tab, "The Sandbox")
+  expect tab.count(css(".lesson")) == 2
+}
+
+test "a whole childhood can be played from the cover, as the menu shrinks" {
+  tab = open_book()
+  var verbs = List<Int>(), held = List<Int>()
+  for _ in 0..20 {
+    verbs.push(tab.count(css(".words button")))
+    held.push(tab.count(css(".kind:not(.hers)")))
+    stay_quiet(tab)
+    tab.click("Turn the page")
+  }
+
+  expect verbs == [7, 7, 7, 7, 7, 7, 7, 7, 7, 7, 7, 4, 7, 7, 7, 4, 4, 4, 4, 4]
+  expect held == [5, 5, 5, 5, 5, 5, 5, 5, 5, 4, 4, 3, 3, 3, 2, 2, 1, 1, 0, 0]
+  expect tab.count(css("button")) == 0
+  wait(3m)
+  expect tab.texts(css("#scene-title")) == ["She Doesn’t Call"]
+}
+
+test "no run of clicks and reloads breaks the page" {
+  tab = open_book()
+  tab.run_random_steps(150)
+}
