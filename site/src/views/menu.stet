@@ -11,11 +11,8 @@ import ../story/telling { telling }
 const picks: [Pick; 3] = [0, 1, 2]
 
 pub view MoveButton(move: Move, children: view(), ...button) {
-  // The second click of a double click would land on whatever has replaced this button.
   if session.game.allows(move) {
-    <button type="button" on.click={if event.click_count <= 1 { play_and_read_on(move) }} ...>
-      children()
-    </button>
+    <button type="button" on.click={play_and_read_on(move)} ...>children()</button>
   }
 }
 
