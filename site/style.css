@@ -28,7 +28,9 @@ ul, ol { padding: 0; list-style: none }
 li { margin: 0 }
 [tabindex="-1"]:focus { outline: none }
 
-.book { max-width: 80.5rem; margin: 0 auto; padding: 0 1rem 2rem }
+/* The picture's height follows the book's width, so a short window gets a narrower book, in which
+   the menu still shows without scrolling. */
+.book { max-width: clamp(70rem, 222vh - 27rem, 90rem); margin: 0 auto; padding: 0 1rem 2rem }
 
 .spread { --side: 13.5rem; display: grid; grid-template-columns: var(--side) minmax(0, 1fr) var(--side); gap: .75rem }
 

@@ -1,5 +1,5 @@
 import test_tabs { css }
-import ./playing { open_book }
+import ./playing { open_after, open_book }
 
 with test_tabs
 
@@ -21,7 +21,7 @@ test "good advice teaches her, and earns her trust" {
   tab.click("Advise: Two odd wool socks")
   expect tab.texts(css(".changes li")) == [
     "She learns: “Dress for the day I’m going to have.”",
-    "Your advice helped. She would ask you about clothes now.",
+    "Your advice helped. On balance, she would ask you about clothes.",
   ]
 }
 
@@ -32,7 +32,7 @@ test "bad advice is held against you, even if you then rescue her" {
   expect tab.has_text(css(".result"), "she forgets that she was ever cold")
   expect tab.texts(css(".changes li")) == [
     "She never felt it, so she learns nothing.",
-    "Your advice let her down. She wouldn’t ask you about clothes now.",
+    "Your advice let her down. On balance, she wouldn’t ask you about clothes.",
   ]
 }
 
@@ -60,4 +60,21 @@ test "the picture rings the option that she leans to, and walks her to the one t
   tab.click("Advise: Two odd wool socks")
   expect tab.count(css(".picked-2 .sparkles")) == 1 and tab.count(css(".wish")) == 0
   expect (tab.attribute(css(".walker.her"), "style") else "").contains("605px")
+}
+
+test "she says which memory she's going by, and doesn't learn it twice" {
+  tab = open_after(:wise, game => game.scene == :lunch)
+  expect tab.texts(css(".leaning strong")) == ["Ask about the octopuses"]
+  expect tab.attribute(css(".wish"), "cx") == "705"
+  expect tab.texts(css(".thinking"))
+    == ["She remembers being 4: “Somebody else is on their own too.”"]
+  tab.click("Advise: Eat in the library")
+  expect tab.has_text(
+    css(".decided"),
+    "She heard you out, and chose otherwise: Ask about the octopuses",
+  )
+  expect tab.texts(css(".changes li")) == [
+    "It’s just as she thought.",
+    "She was right not to listen. On balance, she would ask you about friends.",
+  ]
 }

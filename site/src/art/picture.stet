@@ -45,7 +45,8 @@ fn your_x(game: Game) -> Int {
 }
 
 fn your_pose(game: Game) -> Pose {
-  if game.stage is :wobbling(_) { :worried } else if game.is_hers() { :calm } else { :reaching }
+  if current_turn(game) is some(turn) and mood(turn) == :badly { return :worried }
+  if game.is_hers() { :calm } else { :reaching }
 }
 
 pub view Picture(game: Game, description: Str) {

@@ -11,10 +11,16 @@ pub type Reason =
   | not_listening
 
 pub fn reason(mind: Mind, options: Options, advised: Habit?) -> Reason {
+  proved require every habit in options { habit.kind == options[0].kind }
+
   // She never cites a memory that she doesn't have, or advice that she wasn't given.
   claim if result is :went_well(habit) { mind.felt(habit) == :well }
   claim if result is :steering_clear(habit) { mind.felt(habit) is some(:badly | :so_so) }
   claim if result == :your_advice { advised == options[mind.decide(options, advised)] }
+  claim if result == :nearest_to_hand and advised is none {
+    mind.decide(options, none) == 0 and mind.felt(options[0]) is none
+  }
+
   claim if result == :your_old_advice {
     any advice in mind.advice { advice.habit == options[mind.decide(options, advised)] }
   }

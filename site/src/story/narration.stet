@@ -33,7 +33,7 @@ pub fn who_decided(turn: Turn) -> Text {
   }
 }
 
-// Returns none if she has nothing to go on.
+// Returns none if she only took what was nearest.
 pub fn thinking(game: Game, reason: Reason) -> Text? {
   match reason {
     :went_well(habit) | :steering_clear(habit) => recollection(game, habit)
@@ -68,9 +68,9 @@ table how_advice_looks(was_followed: Bool, verdict: Verdict) -> Str {
 pub fn what_it_meant_for_you(game: Game, turn: Turn) -> Text? {
   kind = turn.scene.kind()
   if turn.advice() is some(advice) {
-    asks = if game.mind.asks_for_help(kind) { "She would" } else { "She wouldn’t" }
+    asks = if game.mind.asks_for_help(kind) { "would" } else { "wouldn’t" }
     looks = how_advice_looks(advice.habit == turn.habit(), advice.verdict)
-    return "{looks} {asks} ask you about {kind.name} now."
+    return "{looks} On balance, she {asks} ask you about {kind.name}."
   }
 
   if turn.role != :chose or game.is_hers() { return none }

@@ -38,7 +38,7 @@ pub view Menu() {
     <p class="thinking">
       {
         narration.thinking(@game, reason(@game.mind, @game.scene.options, none))
-          else "She has nothing to go on, so she reaches for what’s nearest."
+          else "It’s nearest to hand, and she has never felt how it turns out."
       }
     </p>
     <MoveButton move={:stay_quiet} class="quietly"><Icon name={icons.ear}/>"Stay quiet"</MoveButton>

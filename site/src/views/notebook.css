@@ -1,7 +1,7 @@
 .notebook { margin-top: 1.5rem }
 h2 { margin-bottom: .6rem; font-size: 1.25rem; font-style: italic; overflow-wrap: anywhere }
 
-.kinds { display: grid; grid-template-columns: repeat(auto-fill, minmax(14rem, 1fr)); gap: .75rem }
+.kinds { display: grid; grid-template-columns: repeat(auto-fill, minmax(max(12.5rem, 18%), 1fr)); gap: .75rem }
 .entries { display: grid; gap: .45rem; align-content: start; padding: .8rem; border-radius: 12px; background: var(--paper) }
 h3 { display: flex; align-items: center; gap: .4rem; font-size: 1rem }
 ul { display: grid; gap: .45rem }

@@ -27,6 +27,7 @@ action offer(kind: Kind) {
   )
   if is_sure {
     session.play(:hand_over(kind))
+    Window.scroll_into_view("top")
     Window.focus("scene-title")
   }
 }
@@ -84,7 +85,7 @@ fn standing(mind: Mind, kind: Kind) -> Str {
   if mind.trust(kind) < 0 { "She has stopped listening" } else { "She listens, but won’t ask" }
 }
 
-// One leaf for each lesson that she has felt.
+// There's one leaf for each lesson that she has felt.
 view Judgment(mind: Mind, kind: Kind) {
   live lessons = mind.judgment(kind)
 

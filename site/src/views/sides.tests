@@ -68,7 +68,7 @@ test "she asks where your advice helped, and won't listen where it let her down"
   expect tab.texts(css(".decided strong")) == ["Follow the big kids"]
   tab.click("Stay close, and let her feel it")
   expect tab.texts(css(".for-you"))
-    == ["She wishes she had listened. She wouldn’t ask you about routes now."]
+    == ["She wishes she had listened. On balance, she wouldn’t ask you about routes."]
   expect tab.texts(css("#card-routes .standing")) == ["She listens, but won’t ask"]
   expect tab.attribute(css("#card-routes .judgment"), "aria-label") == "Judgment: 2 lessons"
 
