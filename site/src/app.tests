@@ -28,7 +28,11 @@ test "good advice teaches her, and earns her trust" {
 test "bad advice is held against you, even if you then rescue her" {
   tab = open_book()
   tab.click("Advise: The sparkly party socks")
+  expect tab.count(css(".raincloud")) == 1
   tab.click("Produce the spare pair")
+  expect tab.count(css(".raincloud")) == 0
+  expect tab.texts(css("#notes-clothes li"))
+    == ["At 3 you advised The sparkly party socks. That counts against you."]
   expect tab.has_text(css(".result"), "she forgets that she was ever cold")
   expect tab.texts(css(".changes li")) == [
     "She never felt it, so she learns nothing.",

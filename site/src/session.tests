@@ -68,6 +68,7 @@ test "a whole childhood can be played from the cover, as the menu shrinks" {
   for _ in 0..20 {
     verbs.push(tab.count(css(".words button")))
     held.push(tab.count(css(".kind:not(.hers)")))
+    expect tab.count(css(".picture .spot")) == 3
     stay_quiet(tab)
     tab.click("Turn the page")
   }
@@ -80,6 +81,7 @@ test "a whole childhood can be played from the cover, as the menu shrinks" {
 }
 
 test "no run of clicks and reloads breaks the page" {
+  set_time_limit(120s)
   tab = open_book()
   tab.run_random_steps(150)
 }

@@ -43,3 +43,9 @@ test "it says what you handed over and what she took" {
   expect letting_go(replay(Kind.all.map(kind => :hand_over(kind))))
     == "You handed over everything before she had to take it."
 }
+
+test "the chart tells a rescue from a fall, and both from her day alone" {
+  tab = open_after(:rescuer, game => game.stage == :over)
+  expect tab.count(css(".mark[aria-label*='You stepped in']")) == 10
+  expect tab.count(css(".mark[aria-label*='You weren’t there']")) == 5
+}

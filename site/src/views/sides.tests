@@ -1,5 +1,5 @@
 import test_tabs { BrowserTab, css, wait }
-import ../playing { open_book, stay_quiet, stay_quiet_until }
+import ../playing { open_after, open_book, stay_quiet_until }
 
 with test_tabs
 
@@ -86,4 +86,13 @@ test "a card really crosses the page, on a laptop and on a phone" {
   expect tab.bounding_box(css("#card-time")).x > middle
   expect tab.bounding_box(css("#card-money")).x < middle
   expect not tab.overflows_horizontally(css("html"))
+}
+
+test "a kind that she already wants goes at the next page" {
+  tab = open_after(:controlling, game => game.scene == :volcano)
+  tab.click("Choose for her: Tell him that she’s furious")
+  expect tab.texts(css(".for-you")) == ["She’ll want friends for herself sooner: any day now."]
+  expect tab.texts(css("#card-friends .holder")) == ["Yours, only just"]
+  tab.click("Turn the page")
+  expect tab.texts(css("#card-friends .holder")) == ["She took it at 9"]
 }
