@@ -149,7 +149,9 @@ pub fn Game.play(edit self, move: Move) -> Bool {
   }
 
   // And she always does learn from that.
-  claim if old @stage is not :settled(_) and @stage is :settled(turn) and turn.was_felt() {
+  claim if result
+      and move is :advise(_) | :stay_quiet | :let_her_feel_it | :time_passes
+      and @stage is :settled(turn) {
     @mind.memories.has(turn.habit())
   }
 
