@@ -95,7 +95,19 @@ pub fn Game.is_hers(self) -> Bool { @custody.is_hers(@scene.kind()) }
 // What she'll do if you say nothing.
 pub fn Game.leaning(self) -> Pick { @mind.decide(@scene.options, none) }
 
-pub fn Game.is_asking(self) -> Bool { @allows(:stay_quiet) and @mind.asks_for_help(@scene.kind()) }
+pub fn Game.is_asking(self) -> Bool {
+  // Until she leaves home, she asks before each decision in a kind where your advice has earned
+  // it, whoever holds that kind.
+  claim result
+    == (@stage == :deciding and @scene.chapter != :last and @mind.asks_for_help(@scene.kind()))
+
+  // She never asks a question that you can't answer.
+  claim if result {
+    every pick: Pick { @allows(:advise(pick)) }
+  }
+
+  @allows(:stay_quiet) and @mind.asks_for_help(@scene.kind())
+}
 
 pub fn Game.allows(self, move: Move) -> Bool {
   // You can't choose for her or step in once the kind is hers.
@@ -103,6 +115,22 @@ pub fn Game.allows(self, move: Move) -> Bool {
 
   // In the last chapter there's nothing that you can do.
   claim if result and @scene.chapter == :last { move == :time_passes }
+
+  // And nothing else is refused. Letting go of a kind costs you only choosing and stepping in.
+  spec is_at_home = @scene.chapter != :last
+  spec is_undecided = is_at_home and @stage == :deciding
+  claim if move is :advise(_) | :stay_quiet { result == is_undecided }
+  claim if move is :choose(_) {
+    result == (is_undecided and not @custody.is_hers(@scene.kind()))
+  }
+
+  claim if move is :step_in | :let_her_feel_it { result == (@stage is :wobbling(_)) }
+  claim if move is :hand_over(kind) {
+    result == (not @custody.is_hers(kind) and @stage is not :wobbling(_))
+  }
+
+  claim if move == :turn_page { result == (is_at_home and @stage is :settled(_)) }
+  claim if move == :time_passes { result == (not is_at_home and @stage != :over) }
 
   if @is_last_chapter() { return move == :time_passes and @stage != :over }
   match move {

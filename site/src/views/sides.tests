@@ -76,6 +76,20 @@ test "she asks where your advice helped, and won't listen where it let her down"
   expect tab.texts(css(".question q")) == ["What do you think I should be in the picture?"]
 }
 
+test "she still asks about a kind once it's hers, whether she took it or was handed it" {
+  taken = open_after(:wise, game => game.scene == :hike)
+  expect taken.texts(css(".tag")) == ["Age 11 · Clothes · hers to decide"]
+  expect taken.texts(css(".question q")) == ["Be honest. Is it going to rain?"]
+  taken.close()
+
+  handed = open_after(:wise, game => game.scene == :photo)
+  hand_over(handed, "clothes")
+  expect handed.texts(css(".tag")) == ["Age 7 · Clothes · hers to decide"]
+  expect handed.texts(css(".question q")) == ["What do you think I should be in the picture?"]
+  handed.click("Advise: The dinosaur suit")
+  expect handed.count(css(".question")) == 0
+}
+
 test "a card really crosses the page, on a laptop and on a phone" {
   width = each(1280, 390)
   tab = open_book()
