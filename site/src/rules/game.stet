@@ -57,6 +57,22 @@ pub proof fn advice_is_judged_fairly(turn: Turn) {
   }
 }
 
+// Each piece of advice gets the verdict that it has earned. Without this, one that earned nothing
+// would be fair too.
+pub proof fn advice_gets_its_due(turn: Turn) {
+  claim (turn.advice() is none) == (turn.role is not :advised(_))
+  claim if turn.role is :advised(advised) and turn.advice() is some(advice) {
+    spec outcome = outcome_of(turn.scene.options[turn.pick])
+    spec was_followed = advised == turn.pick
+    spec is_glad = was_followed and outcome == :well
+    spec wishes_she_had_listened = not was_followed and outcome == :badly
+    spec was_let_down = was_followed and outcome == :badly
+    spec did_better_alone = not was_followed and outcome == :well
+    (advice.verdict == :helped) == (is_glad or wishes_she_had_listened)
+      and (advice.verdict == :misled) == (was_let_down or did_better_alone)
+  }
+}
+
 pub type Stage =
   | deciding
   | wobbling(Turn)  // Her choice is going badly, and you could still step in.

@@ -13,6 +13,15 @@ test "she learns from cold feet only if she chose the socks and you left her wit
   expect replay([:advise(2)]).mind.judgment(:clothes) == [:dressing_for_it]
 }
 
+test "advice that she wishes she had taken wins back her trust" {
+  var game = replay([:advise(0), :step_in])
+  expect game.mind.trust(:clothes) == -1
+  while game.scene != :hike { _ = game.play(Parent.rescuer.next_move(game)) }
+  expect game.play(:advise(1)) and game.mind.felt(:ignoring_weather) == :badly
+  expect game.mind.advice.map(advice => advice.verdict) == [:misled, :helped]
+  expect game.mind.trust(:clothes) == 0
+}
+
 test "once a kind is hers you can't choose in it, or rescue her" {
   var game = replay([:hand_over(:clothes)])
   expect not game.play(:choose(2)) and not game.play(:hand_over(:clothes))

@@ -4,11 +4,7 @@ import ./habits { Habit, Kind, Options, Outcome, Pick }
 
 pub data Memory { outcome: Outcome, age: Int }
 
-pub table Verdict | credit: Int {
-  helped          | 1
-  unclear         | 0
-  misled          | -1
-}
+pub type Verdict = helped | unclear | misled
 
 pub data Advice { habit: Habit, verdict: Verdict, age: Int }
 
@@ -69,6 +65,10 @@ pub fn Mind.advice_on(self, kind: Kind) -> List<Advice> {
 
 // The times that your advice in this kind has helped, less the times that it has misled.
 pub fn Mind.trust(self, kind: Kind) -> Int {
+  claim result
+    == @advice.count(a => a.habit.kind == kind and a.verdict == :helped)
+      - @advice.count(a => a.habit.kind == kind and a.verdict == :misled)
+
   @count_advice(kind, :helped) - @count_advice(kind, :misled)
 }
 
@@ -130,6 +130,15 @@ pub fn Mind.decide(self, options: Options, advised: Habit?) -> Pick {
   // Nor can she be talked out of something that she has felt go well.
   claim if (any habit in options { @felt(habit) == :well }) { @felt(options[result]) == :well }
 
+  // Short of that, she takes your advice on something untried, unless she has stopped listening.
+  claim if advised is some(habit)
+      and options.has(habit)
+      and @felt(habit) is none
+      and @trust(habit.kind) >= 0
+      and (every other in options { @felt(other) != :well }) {
+    options[result] == habit
+  }
+
   first = @pull(options[0], advised)
   second = @pull(options[1], advised)
   third = @pull(options[2], advised)
@@ -147,4 +156,10 @@ pub proof fn only_experience_and_advice_count(
   require every habit in options { one.felt(habit) == other.felt(habit) }
   require one.advice == other.advice
   claim one.decide(options, advised) == other.decide(options, advised)
+}
+
+// Once you have misled her more often than you have helped, she chooses as if you had never spoken.
+pub proof fn distrusted_advice_is_ignored(mind: Mind, options: Options, advised: Habit?) {
+  require every habit in options { mind.trust(habit.kind) < 0 }
+  claim mind.decide(options, advised) == Mind { memories: mind.memories }.decide(options, none)
 }
