@@ -11,14 +11,20 @@ pub data Handover { passing: Passing, scene: Scene }
 pub type Custody { handovers: Map<Kind, Handover> = Map(), chosen_for_her: List<Kind> = [] }
 
 pub fn Custody.new() -> Custody {
-  claim every kind: Kind { not result.is_hers(kind) }
+  claim every kind: Kind {
+    not result.is_hers(kind) and result.wanted_at(kind) == kind.due_age
+  }
 
   Custody {}
 }
 
 pub fn Custody.handover(self, kind: Kind) -> Handover? { @handovers.get(kind) }
 
-pub fn Custody.is_hers(self, kind: Kind) -> Bool { @handovers.has(kind) }
+pub fn Custody.is_hers(self, kind: Kind) -> Bool {
+  claim result == (@handover(kind) is not none)
+
+  @handovers.has(kind)
+}
 
 pub fn Custody.yours(self) -> List<Kind> {
   claim every kind: Kind { result.has(kind) == not @is_hers(kind) }
@@ -41,6 +47,8 @@ pub fn Custody.wanted_at(self, kind: Kind) -> Int {
 
 pub fn Custody.note_choice_for_her(edit self, kind: Kind) {
   claim identical(@handovers, old @handovers)
+  claim @wanted_at(kind) == old @wanted_at(kind) - 2
+  claim every other: Kind { other == kind or @wanted_at(other) == old @wanted_at(other) }
 
   @chosen_for_her.push(kind)
 }
@@ -49,6 +57,7 @@ pub fn Custody.hand_over(edit self, kind: Kind, scene: Scene) {
   require not @is_hers(kind)
   claim @handover(kind) == some(Handover { passing: :handed, scene })
   claim every other: Kind { other == kind or @handover(other) == old @handover(other) }
+  claim @chosen_for_her == old @chosen_for_her
 
   @handovers[kind] = Handover { passing: :handed, scene }
 }
@@ -56,12 +65,14 @@ pub fn Custody.hand_over(edit self, kind: Kind, scene: Scene) {
 // She takes every kind that she wants by this scene, and doesn't ask first.
 pub fn Custody.grow_to(edit self, scene: Scene) {
   claim every kind: Kind {
-    @is_hers(kind) == (old @is_hers(kind) or old @wanted_at(kind) <= scene.age)
+    if not old @is_hers(kind) and old @wanted_at(kind) <= scene.age {
+      @handover(kind) == some(Handover { passing: :taken, scene })
+    } else {
+      @handover(kind) == old @handover(kind)
+    }
   }
 
-  claim every kind: Kind {
-    if old @is_hers(kind) { @handover(kind) == old @handover(kind) }
-  }
+  claim @chosen_for_her == old @chosen_for_her
 
   for kind in Kind.all {
     if not @is_hers(kind) and @wanted_at(kind) <= scene.age {

@@ -1,7 +1,7 @@
 // One childhood, and the moves that take it from the first scene to the last. `play` is the only
 // way to change a Game, so its claims hold for everything that the page can do.
 import json { Json }
-import ./custody { Custody }
+import ./custody { Custody, Handover }
 import ./habits { Habit, Kind, Outcome, Pick }
 import ./mind { Advice, Memory, Mind, verdict }
 import ./plot { Scene, outcome_of }
@@ -99,7 +99,9 @@ pub type Game {
 
 pub fn Game.new() -> Game {
   claim result.mind.memories.size == 0 and result.mind.advice.is_empty()
-  claim every kind: Kind { not result.custody.is_hers(kind) }
+  claim every kind: Kind {
+    not result.custody.is_hers(kind) and result.custody.wanted_at(kind) == kind.due_age
+  }
 
   Game { scene: :socks, stage: :deciding, custody: Custody(), mind: Mind(), turns: [] }
 }
@@ -177,7 +179,24 @@ pub fn Game.play(edit self, move: Move) -> Bool {
     if old @custody.is_hers(kind) { @custody.handover(kind) == old @custody.handover(kind) }
   }
 
-  claim if result and move is :hand_over(kind) { @custody.is_hers(kind) }
+  // A kind crosses just when you hand it over, or when a scene opens at the age that she wants it.
+  claim every kind: Kind {
+    if old @custody.is_hers(kind) {
+      @custody.is_hers(kind)
+    } else if result and move == :hand_over(kind) {
+      @custody.handover(kind) == some(Handover { passing: :handed, scene: @scene })
+    } else if @scene != old @scene and @scene.age >= old @custody.wanted_at(kind) {
+      @custody.handover(kind) == some(Handover { passing: :taken, scene: @scene })
+    } else {
+      not @custody.is_hers(kind)
+    }
+  }
+
+  // Choosing for her makes her want that kind two years sooner, and nothing else moves that age.
+  claim every kind: Kind {
+    spec was_chosen_in = result and move is :choose(_) and kind == @scene.kind()
+    @custody.wanted_at(kind) == old @custody.wanted_at(kind) - if was_chosen_in { 2 } else { 0 }
+  }
 
   // She learns about a habit only by choosing it herself and being left with what came of it.
   claim every habit: Habit {

@@ -39,6 +39,11 @@ test "she takes everything in the end, and sooner from a parent who always choos
   expect ages_at_handover(whole_game(:controlling)) == [7, 9, 9, 11, 13]
 }
 
+test "advising her and stepping in don't make her take anything sooner" {
+  parent: Parent = each(:wise, :foolish, :rescuer)
+  expect ages_at_handover(whole_game(parent)) == [9, 11, 13, 15, 17]
+}
+
 test "any moves at all leave a game that can be finished, by its rules" (
   moves: List<Move>,
   parent: Parent,
