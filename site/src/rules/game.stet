@@ -218,6 +218,11 @@ pub fn Game.play(edit self, move: Move) -> Bool {
     @mind.memories.has(turn.habit())
   }
 
+  // If you say nothing, she does what the page showed her leaning toward.
+  claim if result and move == :stay_quiet {
+    @stage is :wobbling(turn) | :settled(turn) and turn.pick == old @leaning()
+  }
+
   // Unless you choose for her, the pick comes from her mind alone.
   claim if result and old @stage == :deciding and @stage is :wobbling(turn) | :settled(turn) {
     turn.scene == old @scene

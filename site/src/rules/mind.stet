@@ -1,5 +1,6 @@
-// Her mind: what she has felt, what she has been told, and how she chooses. This file doesn't
-// import the plot, so she can't know how anything turns out until she has lived it.
+// Her mind: what she has felt, what she has been told, and how she chooses. She can't know how
+// anything turns out until she has lived it: package.stet keeps the plot's outcomes from this file,
+// and `she_cannot_see_ahead` proves that they don't sway her by any other route.
 import ./habits { Habit, Kind, Options, Outcome, Pick }
 
 pub data Memory { outcome: Outcome, age: Int }
@@ -48,7 +49,11 @@ pub fn Mind.hear(edit self, advice: Advice) {
   @advice.push(advice)
 }
 
-pub fn Mind.felt(self, habit: Habit) -> Outcome? { @memories.get(habit)?.outcome }
+pub fn Mind.felt(self, habit: Habit) -> Outcome? {
+  claim if @memories.get(habit) is some(memory) { result == memory.outcome } else { result is none }
+
+  @memories.get(habit)?.outcome
+}
 
 // Her judgment in a kind is the habits whose results she has felt, in the order that she met them.
 pub fn Mind.judgment(self, kind: Kind) -> List<Habit> {
@@ -156,6 +161,29 @@ pub proof fn only_experience_and_advice_count(
   require every habit in options { one.felt(habit) == other.felt(habit) }
   require one.advice == other.advice
   claim one.decide(options, advised) == other.decide(options, advised)
+}
+
+// Swap the options for any others of which she has felt and heard the same, and she picks the one
+// in the same place. So nothing about a habit itself can sway her, least of all how it will turn
+// out.
+pub proof fn she_cannot_see_ahead(
+  one: Mind,
+  options: Options,
+  advised: Habit?,
+  other: Mind,
+  other_options: Options,
+  other_advised: Habit?,
+) {
+  require every place in 0..3 {
+    spec habit = options[place]
+    spec stand_in = other_options[place]
+    one.felt(habit) == other.felt(stand_in)
+      and (advised == habit) == (other_advised == stand_in)
+      and one.advice.any(a => a.habit == habit) == other.advice.any(a => a.habit == stand_in)
+      and one.trust(habit.kind) == other.trust(stand_in.kind)
+  }
+
+  claim one.decide(options, advised) == other.decide(other_options, other_advised)
 }
 
 // Once you have misled her more often than you have helped, she chooses as if you had never spoken.

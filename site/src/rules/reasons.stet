@@ -25,6 +25,18 @@ pub fn reason(mind: Mind, options: Options, advised: Habit?) -> Reason {
     any advice in mind.advice { advice.habit == options[mind.decide(options, advised)] }
   }
 
+  // The reason fits the pick: she takes what went well, and not what she says she's avoiding.
+  spec taken = options[mind.decide(options, advised)]
+  claim (result == :went_well(taken)) == (mind.felt(taken) == :well)
+  claim if result is :went_well(habit) { habit == taken }
+  claim if result is :steering_clear(habit) and options.any(other => mind.felt(other) is none) {
+    habit != taken
+  }
+
+  // She says that she isn't listening only if you have lost her trust, and never credits you then.
+  claim if result == :not_listening { advised is not none and mind.trust(taken.kind) < 0 }
+  claim if result is :your_advice | :your_old_advice { mind.trust(taken.kind) >= 0 }
+
   picked = options[mind.decide(options, advised)]
   is_listening = mind.trust(picked.kind) >= 0
   if mind.felt(picked) == :well { return :went_well(picked) }
