@@ -96,6 +96,12 @@ pub type Game {
     turn.scene == @scene and turn.was_felt() and not @custody.is_hers(@scene.kind())
   }
   claim if @stage is :by_the_phone | :last_word | :over { @scene == :kitchen }
+  // She remembers just the habits that she picked herself and was left with, as they turned out.
+  claim every habit: Habit {
+    spec has_lived_it =
+      @turns.any(t => t.scene.options[t.pick] == habit and t.role != :chose and not t.was_rescued)
+    @mind.felt(habit) == if has_lived_it { some(outcome_of(habit)) } else { none }
+  }
 
 pub fn Game.new() -> Game {
   claim result.mind.memories.size == 0 and result.mind.advice.is_empty()
@@ -169,6 +175,12 @@ pub proof fn is_never_stuck(game: Game) {
     or game.allows(:time_passes)
 }
 
+// Every scene has a way that doesn't go badly, so no advice can lead her back into a felt mistake.
+pub proof fn never_repeats_a_mistake(game: Game, advised: Habit?) {
+  spec pick = game.mind.decide(game.scene.options, advised)
+  claim game.mind.felt(game.scene.options[pick]) != :badly
+}
+
 // Returns false, and changes nothing, if the move isn't allowed now.
 pub fn Game.play(edit self, move: Move) -> Bool {
   claim result == old @allows(move)
@@ -231,6 +243,34 @@ pub fn Game.play(edit self, move: Move) -> Bool {
         :advise(pick) => old @mind.decide(@scene.options, @scene.options[pick])
         else => old @mind.decide(@scene.options, none)
       }
+  }
+
+  // A decision is recorded with the part that you really played. It stays open just when it was her
+  // own, is going badly, and is of a kind that's still yours.
+  claim if result and old @stage == :deciding and move is not :hand_over(_) {
+    @stage is :wobbling(turn) | :settled(turn)
+      and not turn.was_rescued
+      and turn.role == match move {
+        :choose(_) => Role.chose
+        :advise(pick) => Role.advised(pick)
+        else => Role.stayed_quiet
+      }
+      and (@stage is :wobbling(_))
+        == (move is not :choose(_)
+          and outcome_of(@scene.options[turn.pick]) == :badly
+          and not @custody.is_hers(@scene.kind()))
+  }
+
+  // Stepping in only spares her the result. It doesn't change what she picked.
+  claim if result and old @stage is :wobbling(turn) {
+    @stage == :settled(Turn { ..turn, was_rescued: move == :step_in })
+  }
+
+  // Each decision goes into the history once, as it's settled, and is never rewritten.
+  claim if old @stage is not :settled(_) and @stage is :settled(turn) {
+    @turns == old @turns + [turn]
+  } else {
+    @turns == old @turns
   }
 
   // The advice that she remembers is the advice that you gave, judged by what happened next.
