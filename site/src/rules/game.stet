@@ -175,6 +175,25 @@ pub proof fn is_never_stuck(game: Game) {
     or game.allows(:time_passes)
 }
 
+// At most this many more moves can be made: three in each scene, two in the evening, and one to
+// hand over each kind.
+spec fn moves_left(game: Game) -> Int {
+  claim result >= 0
+
+  in_this_scene = match game.stage {
+    :deciding => 5
+    :wobbling(_) => 4
+    :settled(_) => 3
+    :by_the_phone => 2
+    :last_word => 1
+    :over => 0
+  }
+
+  3 * (Int(Scene.kitchen) - Int(game.scene))
+    + in_this_scene
+    + Kind.all.count(kind => not game.custody.is_hers(kind))
+}
+
 // Every scene has a way that doesn't go badly, so no advice can lead her back into a felt mistake.
 pub proof fn never_repeats_a_mistake(game: Game, advised: Habit?) {
   spec pick = game.mind.decide(game.scene.options, advised)
@@ -185,6 +204,22 @@ pub proof fn never_repeats_a_mistake(game: Game, advised: Habit?) {
 pub fn Game.play(edit self, move: Move) -> Bool {
   claim result == old @allows(move)
   claim if not result { identical(self, old self) }
+
+  // Every move brings the end nearer. Some move is always allowed, so every game gets there.
+  claim if result { moves_left(self) < moves_left(old self) }
+
+  // No scene is skipped, and none is left until its decision is settled.
+  claim if result and old @stage is :settled(_) and move is :turn_page | :time_passes {
+    if (old @scene).next() is some(next) {
+      @scene == next and @stage == :deciding
+    } else {
+      @stage == :by_the_phone
+    }
+  } else {
+    @scene == old @scene
+  }
+
+  claim if move is :hand_over(_) { @stage == old @stage }
 
   // Nothing that she has claimed ever comes back.
   claim every kind: Kind {
@@ -357,7 +392,48 @@ fn Game.pass_time(edit self) {
 
 // Only the moves are saved, so even a save that has been edited by hand keeps the rules.
 pub fn replay(moves: [Move]) -> Game {
+  claim identical(result, after_all(moves))
+
+  // Whatever is added to a save, she keeps each kind that she had and each lesson that she knew.
+  claim every count in 0..=moves.size { keeps_what_she_had(after_all(moves[..count]), result) }
+
+  // The page replays its save each time that it opens, so a panic would shut the book for good.
+  claim never panics
+  claim terminates
+
   var game = Game()
-  for move in moves { _ = game.play(move) }
+  for made, move in moves {
+    invariant identical(game, after_all(moves[..made]))
+    invariant every count in 0..=made { keeps_what_she_had(after_all(moves[..count]), game) }
+
+    _ = game.play(move)
+  }
+
   game
+}
+
+// A claim can't call `play`, which edits its game.
+fn after(game: Game, move: Move) -> Game {
+  var next = game
+  _ = next.play(move)
+  next
+}
+
+spec fn after_all(moves: [Move]) -> Game {
+  last = moves.last() else return Game()
+  after(after_all(moves[..moves.size - 1]), last)
+}
+
+spec fn keeps_what_she_had(earlier: Game, later: Game) -> Bool {
+  keeps_kinds = every kind: Kind {
+    if earlier.custody.is_hers(kind) {
+      later.custody.handover(kind) == earlier.custody.handover(kind)
+    }
+  }
+
+  keeps_lessons = every habit: Habit {
+    if earlier.mind.felt(habit) is not none { later.mind.felt(habit) == earlier.mind.felt(habit) }
+  }
+
+  keeps_kinds and keeps_lessons
 }
