@@ -12,6 +12,9 @@ import ./views/sides { Sides, Tokens }
 // No childhood is thrown away without a yes.
 claim before session.forget() { dialog.confirm returned true }
 
+// Nothing else writes to the save, so no undo can be slipped in to take a kind back.
+claim never uses Storage.set except [session.begin, session.play, session.forget]
+
 view Page() {
   <div id="top" class="book">
     if session.daughter is some(daughter) { <Story daughter={daughter}/> } else { <Cover/> }

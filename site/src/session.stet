@@ -12,22 +12,32 @@ Coloring is Json
 Daughter is Json
 Saved is Json
 
+// Another tab may have begun since this one drew the cover, and its childhood is kept.
+fn Saved.begin(edit self, daughter: Daughter) {
+  claim if old @daughter is none { self == Saved { daughter } } else { identical(self, old self) }
+
+  if @daughter is none { self = Saved { daughter } }
+}
+
+// If another tab has moved on since `seen`, this move answers a scene that's already over.
+fn Saved.add_move(edit self, move: Move, seen: Saved) {
+  claim @daughter == old @daughter
+  claim if old self == seen { @moves == old @moves + [move] } else { @moves == old @moves }
+
+  if self == seen { @moves.push(move) }
+}
+
 live store = storage.slot("childhood", Saved {})
 
 pub live daughter = @store.value.daughter
 pub live game = replay(@store.value.moves)
 
-// Another tab may have begun since this one drew the cover, and its childhood is kept.
-pub fn begin(daughter: Daughter) {
-  @store.change(saved => if saved.daughter is none { saved = Saved { daughter } })
-}
+pub fn begin(daughter: Daughter) { @store.change(saved => saved.begin(daughter)) }
 
 pub fn play(move: Move) {
   if not @game.allows(move) { return }
-
-  // If another tab has moved on, this move answers a scene that's already over.
   seen = @store.value
-  @store.change(saved => if saved == seen { saved.moves.push(move) })
+  @store.change(saved => saved.add_move(move, seen))
 }
 
 pub fn forget() { @store.set(Saved {}) }

@@ -8,12 +8,19 @@ pub const kinds_for_a_call = 3
 pub type Contact = call | message | silence
 pub type Day = good | hard
 
-pub fn trusted_kinds(mind: Mind) -> List<Kind> { Kind.all.filter(kind => mind.asks_for_help(kind)) }
+pub fn trusted_kinds(mind: Mind) -> List<Kind> {
+  claim every kind: Kind { result.has(kind) == mind.asks_for_help(kind) }
+
+  Kind.all.filter(kind => mind.asks_for_help(kind))
+}
 
 // This is her choice like any other, so it takes her mind and nothing else.
 pub fn contact(mind: Mind) -> Contact {
   claim (result == :call) == (Kind.all.count(kind => mind.asks_for_help(kind)) >= 3)
   claim (result == :silence) == (every kind: Kind { not mind.asks_for_help(kind) })
+
+  // She never calls or writes to a parent whose advice has never helped.
+  claim result == :silence or mind.advice.any(advice => advice.verdict == :helped)
 
   trusted = trusted_kinds(mind).size
   if trusted >= kinds_for_a_call { :call } else if trusted > 0 { :message } else { :silence }
