@@ -1,0 +1,129 @@
+// Plays random childhoods on the page, beside a plain model of README.md's rules. The model takes
+// the plot as given and reads her picks off the page. It calls none of the rules' functions.
+import random
+import test_tabs { BrowserTab, css, wait }
+import ./playing { open_book }
+import ./rules/habits { Habit, Kind }
+import ./rules/plot { Scene, outcome_of }
+
+data Standing { wanted_at: Int, crossing: Text? = none, tally: Int = 0, lessons: List<Habit> = [] }
+
+fn Standing.is_hers(self) -> Bool { @crossing is not none }
+
+fn Standing.holder(self, age: Int) -> Text {
+  @crossing else if @wanted_at <= age { "Yours, only just" } else { "Yours until {@wanted_at}" }
+}
+
+fn expect_cards(tab: BrowserTab, model: [Standing], age: Int) {
+  expect tab.texts(css(".holder")) == model.map(standing => standing.holder(age))
+  for place, kind in Kind.all {
+    standing = model[place]
+    card = "#card-{kind.name}"
+    expect (tab.count(css("{card}.hers")) == 1) == standing.is_hers()
+    expect (tab.count(css("{card} button")) == 1) == not standing.is_hers()
+    expect tab.count(css("{card} .pip")) == standing.lessons.size
+    expect tab.count(css("#notes-{kind.name} .lesson")) == standing.lessons.size
+    expect tab.has_text(css(card), "She asks for your advice") == (standing.tally > 0)
+    expect tab.has_text(css(card), "She has stopped listening") == (standing.tally < 0)
+  }
+}
+
+// A parent with no skill points anywhere, and one with a skill of 2 always to the best option.
+fn play_scene(
+  tab: BrowserTab,
+  scene: Scene,
+  skill: Int,
+  edit standing: Standing,
+  edit dice: random.Rng,
+) {
+  expect tab.count(css(".question")) == if standing.tally > 0 { 1 } else { 0 }
+  expect tab.count(css(".options .choose")) == if standing.is_hers() { 0 } else { 3 }
+  expect tab.count(css(".options .advise")) == 3
+
+  labels = tab.texts(css(".option strong"))
+  leaning = tab.texts(css(".leaning strong"))[0]
+  best =
+    scene.options.find_where(option => outcome_of(option) == :well) else panic("none goes well")
+  label = labels[if dice.below(2) < skill { best } else { dice.below(3) }]
+  chooses = dice.below(4) == 0 and not standing.is_hers()
+  advises = not chooses and dice.below(4) > 0
+  tab.click(
+    if chooses {
+      "Choose for her: {label}"
+    } else if advises {
+      "Advise: {label}"
+    } else {
+      "Stay quiet"
+    }
+  )
+
+  picked = tab.texts(css(".decided strong"))[0]
+  went_well = tab.texts(css(".outcome")) == ["Went well"]
+  went_badly = tab.texts(css(".outcome")) == ["Went badly"]
+  if chooses {
+    expect picked == label
+    standing.wanted_at -= 2
+  } else if advises {
+    if went_well {
+      standing.tally += if picked == label { 1 } else { -1 }
+    }
+
+    if went_badly {
+      standing.tally += if picked == label { -1 } else { 1 }
+    }
+  } else {
+    expect picked == leaning
+  }
+
+  can_step_in = went_badly and not chooses and not standing.is_hers()
+  expect tab.count(css(".wobble button")) == if can_step_in { 2 } else { 0 }
+  steps_in = can_step_in and dice.below(2) == 0
+  if can_step_in {
+    tab.click(css(if steps_in { ".wobble .choose" } else { ".wobble .quietly" }))
+  }
+
+  habit = scene.options[labels.find(picked) else panic("she picked something that wasn't offered")]
+  is_lesson = not chooses and not steps_in and not standing.lessons.has(habit)
+  expect tab.has_text(css(".for-her"), "She learns: ") == is_lesson
+  if is_lesson { standing.lessons.push(habit) }
+}
+
+// Each childhood takes a few seconds. Raise the number of seeds for a longer search.
+test "the page follows the rules through a random childhood, to her call" with test_tabs {
+  set_time_limit(120s)
+  seed = each(0..12)
+  var dice = random.new(seed)
+  var model = [9, 11, 13, 15, 17].map(age => Standing { wanted_at: age })
+  tab = open_book()
+  for scene in Scene.all[..20] {
+    for edit standing in model {
+      if not standing.is_hers() and standing.wanted_at <= scene.age {
+        standing.crossing = "She took it at {scene.age}"
+      }
+    }
+
+    offered = dice.below(5)
+    if dice.below(6) == 0 and not model[offered].is_hers() {
+      tab.click("Hand over {Kind.all[offered].name}")
+      tab.click("Let go")
+      model[offered].crossing = "You handed it over at {scene.age}"
+    }
+
+    play_scene(tab, scene, seed % 3, edit model[Int(scene.options[0].kind)], edit dice)
+    expect_cards(tab, model, scene.age)
+    tab.click("Turn the page")
+  }
+
+  wait(3m)
+  trusted = model.count(standing => standing.tally > 0)
+  expect tab.texts(css(".figures strong"))[0] == "{trusted} of 5"
+  is_hard = tab.texts(css(".diary small")).count(outcome => outcome == "Went badly") >= 2
+  title = tab.texts(css("#scene-title"))[0]
+  if trusted >= 3 {
+    expect title == if is_hard { "She Calls for Help" } else { "She Calls" }
+  } else if trusted >= 1 {
+    expect title == if is_hard { "She Almost Calls" } else { "She Sends a Picture" }
+  } else {
+    expect title == if is_hard { "She Puts the Phone Down" } else { "She Doesn’t Call" }
+  }
+}
