@@ -32,5 +32,8 @@ pub fn last_day_mishaps(game: Game) -> Size {
 
 // Anyone can shrug off one mishap.
 pub fn last_day(game: Game) -> Day {
+  claim (result == :hard)
+    == (game.turns.count(turn => turn.scene.chapter == :last and turn.outcome() == :badly) >= 2)
+
   if last_day_mishaps(game) <= 1 { :good } else { :hard }
 }

@@ -296,6 +296,15 @@ pub fn Game.play(edit self, move: Move) -> Bool {
           and not @custody.is_hers(@scene.kind()))
   }
 
+  // The reason that she gives is the one that she had as she decided.
+  claim if result and old @stage == :deciding and @stage is :wobbling(turn) | :settled(turn) {
+    turn.reason == match move {
+      :choose(_) => none
+      :advise(pick) => some(reason(old @mind, @scene.options, @scene.options[pick]))
+      else => some(reason(old @mind, @scene.options, none))
+    }
+  }
+
   // Stepping in only spares her the result. It doesn't change what she picked.
   claim if result and old @stage is :wobbling(turn) {
     @stage == :settled(Turn { ..turn, was_rescued: move == :step_in })

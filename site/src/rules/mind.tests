@@ -25,6 +25,9 @@ test "only trusted advice talks her back into something that was dull" {
   trusting.feel(:looking_proper, dull)
   expect untried.decide(socks, :looking_proper) == 0
   expect trusting.decide(socks, :looking_proper) == 1
+
+  // It's no different if the dull thing is nearest to hand.
+  expect untried.decide([:looking_proper, :own_style, :making_do], :looking_proper) == 1
 }
 
 test "she stops listening in a kind where you have misled her, and only there" {
