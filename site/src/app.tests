@@ -1,5 +1,6 @@
 import test_tabs { css }
-import ./playing { open_after, open_book }
+import ./playing { open_after, open_book, stay_quiet_until }
+import ./story/telling { telling }
 
 with test_tabs
 
@@ -81,4 +82,35 @@ test "she says which memory she's going by, and doesn't learn it twice" {
     "It’s just as she thought.",
     "She was right not to listen. On balance, she would ask you about friends.",
   ]
+}
+
+test "advice that she takes is told with its own result, and a so-so one proves nothing" {
+  tab = open_book()
+  tab.click("Advise: The gray pair that matches")
+  expect tab.has_text(css(".decided"), "You advised it, and she chose it: The gray pair")
+  expect tab.texts(css(".thinking")) == ["She’s willing to take your word for it."]
+  expect tab.texts(css(".result .prose")) == [telling(:socks).options[1].result]
+  expect tab.texts(css("#notes-clothes .advice"))
+    == ["At 3 you advised The gray pair that matches. That proved nothing."]
+}
+
+test "she says when she isn't listening, and the notebook keeps what you said, not what she did" {
+  tab = open_after(:foolish, game => game.scene == :photo)
+  tab.click("Advise: The white collar")
+  expect tab.has_text(css(".decided"), "She heard you out, and chose otherwise: The dinosaur suit")
+  expect tab.texts(css(".thinking"))
+    == ["Your advice has let her down here before, so she isn’t listening."]
+  expect tab.texts(css("#notes-clothes .advice"))[1]
+    == "At 7 you advised The white collar. That counts against you."
+}
+
+test "she goes by old advice whose result she was spared, once she's listening again" {
+  tab = open_book()
+  tab.click("Advise: The sparkly party socks")
+  tab.click("Produce the spare pair")
+  stay_quiet_until(tab, "Picture Day")
+  tab.click("Advise: The dinosaur suit")
+  stay_quiet_until(tab, "The Class Hike")
+  expect tab.texts(css(".leaning strong")) == ["The new white jacket"]
+  expect tab.texts(css(".thinking")) == ["She remembers something that you said years ago."]
 }

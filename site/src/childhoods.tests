@@ -20,6 +20,8 @@ fn expect_cards(tab: BrowserTab, model: [Standing], age: Int) {
     standing = model[place]
     card = "#card-{kind.name}"
     expect (tab.count(css("{card}.hers")) == 1) == standing.is_hers()
+    expect (tab.attribute(css(".token:nth-of-type({place + 1})"), "class") else "").contains("hers")
+      == standing.is_hers()
     expect (tab.count(css("{card} button")) == 1) == not standing.is_hers()
     expect tab.count(css("{card} .pip")) == standing.lessons.size
     expect tab.count(css("#notes-{kind.name} .lesson")) == standing.lessons.size

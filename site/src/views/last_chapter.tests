@@ -21,6 +21,14 @@ test "her day goes by on its own, by what she has felt" {
   ]
   expect tab.texts(css(".diary small"))
     == ["So-so", "Went well", "Went well", "Went well", "Went well"]
+  expect tab.texts(css(".diary p"))[0] == "She arrives damp and correct."
+}
+
+test "you're in the picture until she leaves home, and not after" {
+  tab = open_after(:quiet, game => game.scene == :exam and game.stage != :deciding)
+  expect tab.count(css(".walker.you")) == 1
+  tab.click("Turn the page")
+  always(() => tab.count(css(".walker.you")) == 0, () => wait(90s))
 }
 
 test "her day waits for a hidden tab, and survives a reload" {
@@ -69,6 +77,8 @@ test "each of the six endings can be reached, and isn't given away early" {
   tab = open_after(parent, game => game.stage == :by_the_phone)
   expect tab.texts(css("#scene-title")) == ["Ten at Night"]
   expect tab.has_text(css(".thinking"), thought) and tab.count(css(".connection, .note")) == 0
+  is_good_day = parent is :patient | :fashionable | :foolish
+  expect tab.has_text(css(".prose"), if is_good_day { "a good day" } else { "went wrong" })
   wait(12s)
   expect tab.texts(css("#scene-title")) == [title]
   expect (tab.count(css(".connection")) == 1) == (parent is :patient | :wise)
