@@ -104,6 +104,7 @@ pub type Game {
   }
 
 pub fn Game.new() -> Game {
+  claim result.scene == :socks and result.stage == :deciding and result.turns.is_empty()
   claim result.mind.memories.size == 0 and result.mind.advice.is_empty()
   claim every kind: Kind {
     not result.custody.is_hers(kind) and result.custody.wanted_at(kind) == kind.due_age
@@ -265,7 +266,7 @@ pub fn Game.play(edit self, move: Move) -> Bool {
     @mind.memories.has(turn.habit())
   }
 
-  // If you say nothing, she does what the page showed her leaning toward.
+  // If you say nothing, she does what she was leaning toward.
   claim if result and move == :stay_quiet {
     @stage is :wobbling(turn) | :settled(turn) and turn.pick == old @leaning()
   }
