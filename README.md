@@ -17,32 +17,46 @@ This spoils the game a little.
 
 - Every option is a case of a *habit*, such as taking a shortcut, and a habit always turns out the same way. That's how the socks at three bear on the hike at eleven.
 - She takes the option that her memories and your advice favor most. In a tie she takes the first one, which is nearest to hand. Nothing is random.
-- Advice that she follows counts for you if it goes well, and against you if it goes badly. Advice that she passes over counts for you if her own pick goes badly, and against you if it goes well. Each kind has its own tally. Above zero she asks you, and below zero she stops listening.
+- Advice that she follows counts for you if it goes well, and against you if it goes badly. Advice that she passes over counts for you if her own pick goes badly, and against you if it goes well. Stepping in doesn't change that, and a so-so result counts for nothing. Each kind has its own tally. Above zero she asks you, and below zero she stops listening.
 - She takes the five kinds at 9, 11, 13, 15 and 17. Each time that you choose for her, she wants that kind two years sooner.
 - She calls home if she would ask you about three kinds or more, and writes if about one or two. What she says depends on her day, which is a hard one if two things or more went badly.
 
 ## What's proved
 
-These hold for every sequence of moves. The claims are in site/src/rules.
+These hold for every sequence of moves. The claims are in site/src/rules. They stop at the rules' answers: that the page draws those answers is only tested.
 
-- **Each kind belongs to one of you at a time, and none returns.** Once it's hers, you can't choose for her in it or step in. She has each kind by its age above, whatever you do.
-- **She gains judgment only where she has felt the result.** She learns about a habit only when she picked it herself and wasn't rescued, and then she always does. What she learns is how it really turned out.
-- **Her choices draw only on her own experiences and the advice that she has heard.** Given the same options in the same order, two daughters who have felt and heard the same choose alike. The advice that she remembers is just the advice that you gave. She doesn't repeat a mistake that she has felt while there's another way, and if she has felt any of the options go well, she takes one of those whatever you say.
-- **She asks for help according to how your advice turned out.** She would ask about a kind exactly when your advice there has helped more often than it has misled. Advising the best option never counts against you, and advising the worst never counts for you. She calls home exactly when she would ask about three kinds or more.
-- **In the last chapter the rules accept no move but the clock's.** Until the end, some move is always allowed.
+- **Each kind belongs to one of you at a time, and none returns.** A kind crosses just when you hand it over, or when a scene opens at the age that she wants it or later. Each choice that you make for her takes two years off that age, and nothing else moves it. Once a kind is hers, you can't choose for her in it or step in.
+- **You can do all that the story offers.** Until the last chapter you can advise her or stay quiet in every decision, whoever holds it, and choose in any that's yours. You can step in just when her own pick is going badly in a kind that's yours, and hand a kind over at any other time.
+- **She gains judgment only where she has felt the result.** She remembers just the habits that she picked herself and wasn't rescued from, as they really turned out, and forgets none.
+- **Her choices draw only on her own experiences and the advice that she has heard.** Swap the options for any others of which she has felt and heard the same, and she picks the one in the same place, so she can't be going by how they will turn out. The advice that she remembers is just the advice that you gave.
+  - She never repeats a mistake that she has felt, and if she has felt any of the options go well, she takes one of those whatever you say.
+  - Short of that, she takes your advice on something untried unless your tally is below zero. Then she chooses as if you had never spoken.
+  - If you stay quiet, she does what she was leaning toward. Her stated reason never cites a memory or advice that she doesn't have.
+- **She asks for help according to how your advice turned out.** Each piece of advice counts for you, against you or for nothing exactly as described above, so advising the best option never counts against you, and advising the worst never counts for you. Until the last chapter, she asks before a decision exactly when your tally in that kind is above zero, whoever holds it.
+- **Her ending follows from that.** She calls exactly when she would ask about three kinds or more, and writes when it's one or two. Her day is hard exactly when two or more of its choices went badly.
+- **Every game ends.** Until the end some move is always allowed, each move brings the end nearer, and no scene is skipped. In the last chapter the rules accept only the clock's move, and before it they never do.
+- **Any list of moves can be replayed,** even one that was edited by hand, without a panic. Adding moves to it never takes back a kind or a lesson. Deleting moves from a save by hand does rewind the story.
 - Every scene has an option that goes well, one that's so-so and one that goes badly.
 
-One more claim, in site/src/app.stet, says that the page only calls the function that forgets a childhood after you've said yes. It relies on Stet's experimental model of a page.
+The claims take the tables in habits.stet and plot.stet as given: the five ages, the scenes, and how each habit turns out.
+
+Three more are about saving, in site/src/app.stet and session.stet. The first two rely on Stet's experimental model of a page.
+
+- The page only calls the function that forgets a childhood after you've said yes.
+- Only beginning, playing and forgetting write to the save.
+- Beginning never replaces a childhood, and a move is only ever added to the end of the save that it was made against. That's proved of the two functions that edit a save. That the page stores what they return is only tested.
+
+The compiler also checks, by a line in package.stet, that only game.stet looks up how a habit turns out. No rule is left to a check at run time, except that a save which can't be read opens at the cover.
 
 ## What's only tested
 
-- All that the page shows: the shrinking menu, the sliding cards, her questions, the notebook, the chart and its figures, and that the last chapter draws no controls.
-- The last chapter's clock, that every game reaches an ending, and that all six endings can be reached.
-- The two years that each choice takes off, how much your advice sways her, and whether her last day counts as hard.
-- That each option's words belong to the right habit.
-- Saving: reloads, two tabs, double clicks, and storage that's full, damaged or edited. Only the moves are saved, and they're replayed through the rules.
+- All that the page shows: the shrinking menu, the sliding cards, her questions and thoughts, the notebook, the chart and its figures, and that the last chapter draws no controls. Twelve random childhoods are played on the page beside a plain model of the rules.
+- That the last chapter's clock makes its moves, and that all six endings can be reached.
+- The five ages, the age on each of her memories, and how she weighs a so-so memory or old advice.
+- That each option's words belong to the right habit, and that each scene has its own picture, with its options in the order of their words. The test knows each option's drawing by one shape in it.
+- Saving: reloads, two tabs, double clicks, and storage that's full, damaged or edited.
 
-The illustrations were checked by eye.
+Nothing checks how the illustrations look, or that the prose and the wording of each lesson suit their habit. Those were checked by eye.
 
 ## The code
 
