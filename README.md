@@ -46,7 +46,7 @@ Three more are about saving, in site/src/app.stet and session.stet. The first tw
 - Only beginning, playing and forgetting write to the save.
 - Beginning never replaces a childhood, and a move is only ever added to the end of the save that it was made against. That's proved of the two functions that edit a save. That the page stores what they return is only tested.
 
-The compiler also checks, by a line in package.stet, that only game.stet looks up how a habit turns out. No rule is left to a check at run time, except that a save which can't be read opens at the cover.
+The compiler also checks, by a line in package.stet, that game.stet is the only file to ask the plot directly how a habit turns out. No rule is left to a check at run time, except that a save which can't be read opens at the cover.
 
 ## What's only tested
 
