@@ -1,4 +1,4 @@
-import test_tabs { css, open_tab, wait }
+import test_tabs { BrowserTab, css, open_tab, wait }
 import ./playing { open_after, open_book, stay_quiet, stay_quiet_until }
 
 with test_tabs
@@ -29,6 +29,25 @@ test "a handover that's confirmed after she has taken the kind changes nothing" 
   stay_quiet_until(other, "The Sign-Up Sheets")
   one.click("Let go")
   expect one.texts(css("#card-clothes .holder")) == ["She took it at 9"]
+}
+
+fn raise_another(tab: BrowserTab) {
+  tab.click("Start over")
+  tab.click("Forget it, and start over")
+  tab.type("Her name", "Jo")
+  tab.click("Take hold of the seat")
+}
+
+test "a question about one daughter doesn't cost you the next, or any of her kinds" {
+  (question, yes) = each(("Start over", "Forget it, and start over"), ("Hand over money", "Let go"))
+  one = open_book()
+  other = open_tab("/")
+  one.click(question)
+  raise_another(other)
+  stay_quiet_until(other, "The Sandbox")
+  if one.is_visible(yes) { one.click(yes) }
+  expect other.texts(css(".side-of-page h2")) == ["Yours 5", "Jo’s 0"]
+  expect other.texts(css("#scene-title")) == ["The Sandbox"]
 }
 
 test "a save that has been edited can't take a kind back" {

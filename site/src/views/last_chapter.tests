@@ -63,6 +63,15 @@ test "there isn't a single control from the first scene of the chapter to its la
   expect tab.texts(css("#scene-title")) == ["She Calls"]
 }
 
+test "a question that was left open doesn't bring its buttons into the chapter" {
+  tab = open_after(:quiet, game => game.scene == :exam and game.stage != :deciding)
+  other = open_tab("/")
+  tab.click("Start over")
+  other.click("Turn the page")
+  expect tab.texts(css("#scene-title")) == ["Seven in the Morning"]
+  expect tab.count(css("button")) == 0
+}
+
 const six_endings: List<(Parent, Text, Text)> = [
   (:patient, "She Calls", "you were right about clothes, friends, routes, money and time."),
   (:wise, "She Calls for Help", "you were right about clothes, friends, routes, money and time."),
