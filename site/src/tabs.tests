@@ -1,0 +1,57 @@
+// Whatever another tab has saved, this one may change only the childhood that it showed you.
+import json
+import test_tabs { open_tab }
+import ./playing { open_after }
+import ./rules/game { Game }
+import ./session { Daughter, Saved }
+
+with test_tabs
+
+// Each way of writing to the save, and the buttons that it takes.
+table Deed      | presses: List<Text> {
+  beginning     | ["Take hold of the seat"]
+  advising      | ["Advise: Go and meet the snail"]
+  handing_over  | ["Hand over money", "Let go"]
+  starting_over | ["Start over", "Forget it, and start over"]
+  raising_again | ["Raise another", "Forget it, and start over"]
+}
+
+fn Deed.is_offered(self, game: Game) -> Bool {
+  if self == :raising_again { game.stage == :over } else { game.scene == :sandbox }
+}
+
+type OtherTab = forgot_her | began_again | played_on
+
+fn OtherTab.leaves(self, shown: Saved) -> Saved {
+  match self {
+    :forgot_her => Saved {}
+    :began_again => Saved { ..shown, daughter: Daughter { name: "Jo", coloring: :fair } }
+    :played_on => Saved { ..shown, moves: shown.moves + [:hand_over(:time)] }
+  }
+}
+
+// A tab that's frozen, or has been left by Back, doesn't hear of a save.
+test "a press changes nothing that another tab has saved since you looked" (
+  deed: Deed,
+  other: OtherTab,
+  is_heard: Bool,
+) {
+  // Only a question can still be on the page once the page has heard.
+  if is_heard and deed.presses.size == 1 { return }
+  if deed == :beginning and other != :began_again { return }
+
+  tab = if deed == :beginning {
+    open_tab("/")
+  } else {
+    open_after(:quiet, game => deed.is_offered(game))
+  }
+
+  shown = json.decode<Saved>(tab.stored(:local, "childhood") else "\{}")
+  newer = json.encode(other.leaves(shown))
+  last_press = deed.presses[deed.presses.size - 1]
+  if deed.presses.size == 2 { tab.click(deed.presses[0]) }
+  expect tab.is_visible(last_press)
+  tab.store(:local, "childhood", newer, is_heard: is_heard)
+  if not is_heard or tab.is_visible(last_press) { tab.click(last_press) }
+  expect tab.stored(:local, "childhood") == newer
+}
