@@ -7,7 +7,7 @@ limits site
   // How a habit turns out reaches her mind only as a memory that the game gives her.
   only site/src/rules/game may use site/src/rules/plot.outcome_of
 
-  // A question has to go when the childhood that it's about does, and only this file knows when.
-  only site/src/session may use widgets/dialog.confirm
+  // This file withdraws its question when the childhood that it's about changes.
+  only site/src/views/questions may use widgets/dialog.confirm
 
 ui site/

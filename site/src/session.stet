@@ -27,17 +27,29 @@ fn Saved.add_move(edit self, move: Move, seen: Saved) {
   if self == seen { @moves.push(move) }
 }
 
+// Nor was a yes to forgetting `seen` a yes to forgetting whatever has been saved since.
+fn Saved.forget(edit self, seen: Saved) {
+  claim if old self == seen { self == Saved {} } else { identical(self, old self) }
+
+  if self == seen { self = Saved {} }
+}
+
 live store = storage.slot("childhood", Saved {})
 
-pub live daughter = @store.value.daughter
-pub live game = replay(@store.value.moves)
+// The save as this tab last heard of it, which is what the page shows.
+pub live shown = @store.value
+pub live daughter = @shown.daughter
+pub live game = replay(@shown.moves)
 
 pub fn begin(daughter: Daughter) { @store.change(saved => saved.begin(daughter)) }
 
 pub fn play(move: Move) {
   if not @game.allows(move) { return }
-  seen = @store.value
+  seen = @shown
   @store.change(saved => saved.add_move(move, seen))
 }
 
-pub fn forget() { @store.set(Saved {}) }
+pub fn forget() {
+  seen = @shown
+  @store.change(saved => saved.forget(seen))
+}

@@ -22,13 +22,16 @@ test "two tabs raise the same daughter" {
   expect one.texts(css("#scene-title")) == ["Three Ways to the Park"]
 }
 
-test "a handover that's confirmed after she has taken the kind changes nothing" {
+test "the offer of a kind is withdrawn if she takes it meanwhile, and you can be asked again" {
   one = open_after(:quiet, game => game.scene == :volcano)
   other = open_tab("/")
   one.click("Hand over clothes")
   stay_quiet_until(other, "The Sign-Up Sheets")
-  one.click("Let go")
+  expect not one.is_visible("Let go")
   expect one.texts(css("#card-clothes .holder")) == ["She took it at 9"]
+  one.click("Hand over money")
+  one.click("Let go")
+  expect other.texts(css("#card-money .holder")) == ["You handed it over at 9"]
 }
 
 fn raise_another(tab: BrowserTab) {
@@ -79,6 +82,15 @@ test "the story goes on when the browser can't save" {
   tab.click("Take hold of the seat")
   stay_quiet_until(tab, "The Sandbox")
   expect tab.count(css(".lesson")) == 2
+}
+
+test "you can start over when storage has filled up partway through" {
+  tab = open_book()
+  stay_quiet(tab)
+  tab.set_storage_full(true)
+  stay_quiet_until(tab, "The Sandbox")
+  raise_another(tab)
+  expect tab.texts(css("#scene-title")) == ["The Sock Drawer"] and tab.count(css(".lesson")) == 0
 }
 
 test "a whole childhood can be played from the cover, as the menu shrinks" {

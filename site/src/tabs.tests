@@ -31,13 +31,15 @@ fn OtherTab.leaves(self, shown: Saved) -> Saved {
 }
 
 // A tab that's frozen, or has been left by Back, doesn't hear of a save.
-test "a press changes nothing that another tab has saved since you looked" (
-  deed: Deed,
-  other: OtherTab,
-  is_heard: Bool,
-) {
+test "a press changes nothing that another tab has saved since you looked" {
+  deed = Deed.all[each(0..Deed.all.size)]
+  other = OtherTab.all[each(0..OtherTab.all.size)]
+  is_heard = each(true, false)
+
   // Only a question can still be on the page once the page has heard.
   if is_heard and deed.presses.size == 1 { return }
+
+  // A save that's newer than the cover is one that has a daughter in it.
   if deed == :beginning and other != :began_again { return }
 
   tab = if deed == :beginning {

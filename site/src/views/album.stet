@@ -9,7 +9,7 @@ import ../session
 import ../story/endings { listed }
 import ../story/narration
 import ../story/telling { telling }
-import ./masthead
+import ./questions
 import ./sides { KindIcon }
 
 table Part     | label: Str {
@@ -74,7 +74,9 @@ pub view Album() {
         " choices went badly on her day alone. She never repeats a mistake that she has felt."
       </li>
     </ul>
-    <button type="button" class="onward" on.click={masthead.start_over()}>"Raise another"</button>
+    <button type="button" class="onward" on.click={questions.ask(:start_over)}>
+      "Raise another"
+    </button>
     <tooltips.Tooltips/>
   </section>
 }

@@ -1,26 +1,10 @@
 // The top of each page: the chapter, how far she has ridden, and the way back to the cover.
-import widgets/dialog
 import ../art/ride { Rider, Runner }
 import ../rules/game { Game }
 import ../rules/habits { Kind }
 import ../rules/plot { Scene }
 import ../session
-
-pub action start_over() {
-  skip if running
-
-  is_sure = await dialog.confirm(
-    "Start over?",
-    detail: "This childhood will be forgotten, and you’ll begin with another daughter.",
-    accept: "Forget it, and start over",
-    decline: "Keep it",
-    is_destructive: true,
-  )
-  if is_sure {
-    session.forget()
-    Window.scroll_into_view("top")
-  }
-}
+import ./questions
 
 fn percent_along(scene: Scene) -> Int { 100 * Int(scene) / (Scene.all.size - 1) }
 
@@ -58,7 +42,9 @@ pub view Masthead() {
       </svg>
     </div>
     if not @game.is_last_chapter() {
-      <button type="button" class="ghost" on.click={start_over()}>"Start over"</button>
+      <button type="button" class="ghost" on.click={questions.ask(:start_over)}>
+        "Start over"
+      </button>
     }
   </header>
 }

@@ -1,10 +1,10 @@
 // Your side of the page and hers. Each kind has one card, which slides across when it changes
 // hands.
 import icons { Icon }
-import widgets/dialog
 import ../rules/habits { Kind }
 import ../rules/mind { Mind }
 import ../session
+import ./questions
 
 pub view KindIcon(kind: Kind) {
   match kind {
@@ -13,22 +13,6 @@ pub view KindIcon(kind: Kind) {
     :routes => <Icon name={icons.signpost}/>
     :money => <Icon name={icons.piggy_bank}/>
     :time => <Icon name={icons.alarm_clock}/>
-  }
-}
-
-action offer(kind: Kind) {
-  skip if running
-
-  is_sure = await dialog.confirm(
-    "Hand over {kind.name}?",
-    detail: "You can still advise her, but you’ll never again choose for her in this, or step in when it goes wrong.",
-    accept: "Let go",
-    decline: "Not yet",
-  )
-  if is_sure {
-    session.play(:hand_over(kind))
-    Window.scroll_into_view("top")
-    Window.focus("scene-title")
   }
 }
 
@@ -71,7 +55,11 @@ view Card(kind: Kind) {
         }
       </span>
       if @game.allows(:hand_over(kind)) {
-        <button type="button" aria-label="Hand over {kind.name}" on.click={offer(kind)}>
+        <button
+          type="button"
+          aria-label="Hand over {kind.name}"
+          on.click={questions.ask(:hand_over(kind))}
+        >
           "Hand over" <Icon name={icons.arrow_right}/>
         </button>
       }
