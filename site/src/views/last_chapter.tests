@@ -1,6 +1,8 @@
+import json
 import test_tabs { css, open_tab, wait }
 import ../playing { open_after }
 import ../rules/parents { Parent }
+import ../session { Daughter, Saved }
 
 with test_tabs
 
@@ -43,6 +45,24 @@ test "her day waits for a hidden tab, and survives a reload" {
   tab.show()
   wait(10s)
   expect tab.texts(css(".decided strong")) == ["Ask the woman at the flower stall"]
+}
+
+test "a scene is still there after you've looked away for a few seconds" {
+  tab = open_after(:quiet, game => game.scene == :tram)
+  tab.hide()
+  wait(8s)
+  tab.show()
+  wait(2s)
+  expect tab.is_visible("There’s nothing for you to press. Watch.")
+}
+
+test "the clock doesn't stop in a tab that has missed a save" {
+  tab = open_after(:quiet, game => game.scene == :tram)
+  daughter = Daughter { name: "Jo", coloring: :fair }
+  newer = Saved { daughter, moves: Parent.wise.moves_until(game => game.scene == :tram) }
+  tab.store(:local, "childhood", json.encode(newer), is_heard: false)
+  wait(3m)
+  expect tab.texts(css("#scene-title")) == ["She Calls for Help"]
 }
 
 test "two tabs don't make her day go twice as fast" {
