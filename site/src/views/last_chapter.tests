@@ -1,5 +1,6 @@
 import json
-import test_tabs { css, open_tab, wait }
+import random
+import test_tabs { BrowserTab, css, open_tab, wait }
 import ../playing { open_after }
 import ../rules/parents { Parent }
 import ../session { Daughter, Saved }
@@ -63,6 +64,41 @@ test "the clock doesn't stop in a tab that has missed a save" {
   tab.store(:local, "childhood", json.encode(newer), is_heard: false)
   wait(3m)
   expect tab.texts(css("#scene-title")) == ["She Calls for Help"]
+}
+
+fn saved_in(tab: BrowserTab) -> Saved {
+  json.decode<Saved>(tab.stored(:local, "childhood") else panic("nothing is saved"))
+}
+
+// Five scenes of two pages each, then the phone, and then her last word.
+const seconds_to_read = [9, 9, 9, 9, 9, 9, 9, 9, 9, 9, 11, 20]
+
+test "however you come and go, you get each page's whole time, and her day ends" {
+  var dice = random.new(each(0..8))
+  tab = open_after(:quiet, game => game.scene == :sleet)
+  moves_at_home = saved_in(tab).moves.size
+  var is_watching = true, page = 0, seconds_watched = 0
+  for _ in 0..900 {
+    if page == seconds_to_read.size { break }
+    if dice.below(if is_watching { 12 } else { 4 }) == 0 {
+      is_watching = not is_watching
+      if is_watching { tab.show() } else { tab.hide() }
+    } else if dice.below(40) == 0 {
+      daughter = Daughter { name: "Jo {page}", coloring: :fair }
+      missed = json.encode(Saved { ..saved_in(tab), daughter })
+      tab.store(:local, "childhood", missed, is_heard: false)
+    }
+
+    wait(1s)
+    if is_watching { seconds_watched += 1 }
+    if saved_in(tab).moves.size > moves_at_home + page {
+      expect is_watching and seconds_watched >= seconds_to_read[page]
+      page += 1
+      seconds_watched = 0
+    }
+  }
+
+  expect tab.is_visible("Look back")
 }
 
 test "two tabs don't make her day go twice as fast" {
