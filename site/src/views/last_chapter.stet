@@ -1,4 +1,5 @@
 // The last chapter, which has no buttons. The clock turns its pages.
+import tab
 import ../art/evening { Evening }
 import ../rules/ending { contact, last_day }
 import ../rules/game { Stage }
@@ -14,26 +15,22 @@ pub table reading_time(stage: Stage) -> Duration {
   else          => 9s
 }
 
+// Her day waits while nobody is watching, and you get the page's whole time when you come back.
 pub view Timekeeper() {
-  live moment = (session.game.scene, session.game.stage)
+  live time = reading_time(session.game.stage)
 
-  task turn_pages {
-    restart on @moment
+  task turn_page {
+    run while tab.visible
+    restart on session.shown
 
-    // Her day waits while nobody is watching.
-    loop {
-      while not Window.is_visible() { await Window.wait_for(["visibilitychange"]) }
-      await sleep(reading_time(session.game.stage))
-      if Window.is_visible() { break }
-    }
-
+    await sleep(@time)
     session.play(:time_passes)
   }
 
   <div
     class="hourglass"
-    key={"{@moment}"}
-    style.animation-duration="{reading_time(session.game.stage).ms()}ms"
+    key={(session.shown, tab.visible)}
+    style.animation-duration="{@time.ms()}ms"
   ></div>
 }
 
