@@ -1,0 +1,51 @@
+// On a phone the page is several screens long, so you've always scrolled by the time that you
+// press.
+import test_tabs { BrowserTab, css, open_tab, wait }
+import ./playing { open_after }
+
+with test_tabs
+
+fn is_in_view(tab: BrowserTab, selector: Str, window_height: Int) -> Bool {
+  box = tab.bounding_box(css(selector))
+  box.y >= 0.0 and box.y + box.height <= F64(window_height)
+}
+
+fn scroll_down_and_press(tab: BrowserTab, presses: [Str]) {
+  tab.scroll_by(css("h1"), 0.0, 400.0)
+  for label in presses {
+    wait(1s)
+    tab.click(label)
+  }
+
+  wait(2s)
+}
+
+test "a new page opens at its picture, and at the news of what she has taken" {
+  tab = open_after(:quiet, game => game.scene == :volcano and game.stage != :deciding)
+  tab.resize(360, 640)
+  scroll_down_and_press(tab, ["Turn the page"])
+  expect is_in_view(tab, ".picture", 640) and is_in_view(tab, ".news p", 640)
+  expect tab.is_focused(css("#scene-title"))
+}
+
+test "beginning and handing over take you to the top, upright or sideways" {
+  (width, height) = each((360, 640), (640, 360))
+  tab = open_tab("/")
+  tab.resize(width, height)
+  scroll_down_and_press(tab, ["Take hold of the seat"])
+  expect is_in_view(tab, "h1", height)
+  scroll_down_and_press(tab, ["Hand over time", "Let go"])
+  expect is_in_view(tab, ".tokens", height) and tab.is_focused(css("#scene-title"))
+}
+
+test "the album opens at its title, and another daughter at the top of the cover" {
+  tab = open_after(:quiet, game => game.stage == :over)
+  tab.resize(360, 640)
+  scroll_down_and_press(tab, ["Look back"])
+  expect is_in_view(tab, "#album-title", 640)
+  tab.click("Raise another")
+  wait(1s)
+  tab.click("Forget it, and start over")
+  wait(2s)
+  expect is_in_view(tab, ".cover > svg", 640)
+}
