@@ -17,8 +17,8 @@ pub view Cover() {
       coloring: @coloring,
     })
 
-    Window.scroll_into_view("top")
     Window.focus("scene-title")
+    Window.scroll_to("top")
   }
 
   <main class="cover sheet coloring-{@coloring.name}">

@@ -18,8 +18,8 @@ pub view MoveButton(move: Move, children: view(), ...button) {
 
 fn play_and_read_on(move: Move) {
   session.play(move)
-  if move == :turn_page { Window.scroll_into_view("top") }
   Window.focus(if session.game.stage == :deciding { "scene-title" } else { "result" })
+  if move == :turn_page { Window.scroll_to("top") }
 }
 
 pub view Menu() {

@@ -30,8 +30,8 @@ fn ask_to_hand_over(kind: Kind) {
   )
   if is_sure {
     session.play(:hand_over(kind))
-    Window.scroll_into_view("top")
     Window.focus("scene-title")
+    Window.scroll_to("top")
   }
 }
 
@@ -45,6 +45,6 @@ fn ask_to_start_over() {
   )
   if is_sure {
     session.forget()
-    Window.scroll_into_view("top")
+    Window.scroll_to("top")
   }
 }
