@@ -49,3 +49,10 @@ test "the album opens at its title, and another daughter at the top of the cover
   wait(2s)
   expect is_in_view(tab, ".cover > svg", 640)
 }
+
+test "her lessons stay on their cards" {
+  tab = open_after(:wise, game => game.stage == :over)
+  tab.resize(320, 640)
+  wait(3s)
+  expect not tab.overflows_horizontally(css(".kind"))
+}
