@@ -2,6 +2,8 @@
 // press.
 import test_tabs { BrowserTab, css, open_tab, wait }
 import ./playing { open_after }
+import ./rules/parents { Parent }
+import ./rules/plot { Scene }
 
 with test_tabs
 
@@ -55,4 +57,19 @@ test "her lessons stay on their cards" {
   tab.resize(320, 640)
   wait(3s)
   expect not tab.overflows_horizontally(css(".kind"))
+}
+
+// Each width is the narrowest of one layout.
+test "nothing runs off its card or the screen, from the first chapter to the album" {
+  set_time_limit(120s)
+  parent: Parent = each(:quiet, :wise)
+  stop_at: Scene? = each(:fair, :clubs, :project, :exam, none)
+  tab = open_after(parent, game => game.scene == stop_at or game.stage == :over)
+  for width in [320, 641, 1057] {
+    tab.resize(width, 640)
+    wait(3s)
+    for part in ["html", "header", ".words", ".kind", ".entries"] {
+      expect not tab.overflows_horizontally(css(part))
+    }
+  }
 }
