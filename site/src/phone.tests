@@ -65,6 +65,7 @@ test "nothing runs off its card or the screen, from the first chapter to the alb
   parent: Parent = each(:quiet, :wise)
   stop_at: Scene? = each(:fair, :clubs, :project, :exam, none)
   tab = open_after(parent, game => game.scene == stop_at or game.stage == :over)
+  tab.set_frame_rate(4)
   for width in [320, 641, 1057] {
     tab.resize(width, 640)
     wait(3s)

@@ -43,7 +43,7 @@ ul { display: grid; grid-area: 1 / 1 / 2 / 3; gap: .6rem; align-content: start; 
 .kind.hers { --holder: var(--hers); translate: calc(100cqw - var(--side)) 0 }
 .kind.current { border-color: var(--holder) }
 
-h3 { display: flex; align-items: center; gap: .4rem; color: var(--holder); font-size: 1.08rem; transition: color 1.8s }
+h3 { display: flex; flex-wrap: wrap; align-items: center; gap: .1rem .4rem; color: var(--holder); font-size: 1.08rem; transition: color 1.8s }
 .standing, .holder { color: var(--faint-ink); font-size: .78rem }
 footer { display: flex; flex-wrap: wrap; align-items: center; justify-content: space-between; min-height: 1.7rem }
 footer button { min-height: 1.7rem; padding: 0 .35rem; gap: .15rem; background: var(--yours-wash); color: var(--yours); font-size: .74rem }
