@@ -266,6 +266,15 @@ pub fn Game.play(edit self, move: Move) -> Bool {
     @mind.memories.has(turn.habit())
   }
 
+  // A memory has the age at which she made it, and is never changed afterward.
+  claim every habit: Habit {
+    if (old @mind).memories.get(habit) is some(memory) {
+      @mind.memories.get(habit) == memory
+    } else if @mind.memories.get(habit) is some(memory) {
+      memory.age == @scene.age
+    }
+  }
+
   // If you say nothing, she does what she was leaning toward.
   claim if result and move == :stay_quiet {
     @stage is :wobbling(turn) | :settled(turn) and turn.pick == old @leaning()
