@@ -11,6 +11,15 @@ In each scene you can **choose for her**, **advise her** or **stay quiet**. If h
 
 It's written in Stet, whose pages are experimental. It has only been tried in Chromium.
 
+## Questions for the owner
+
+The spec doesn't settle these, so each is as it was first built. They spoil the game a little. A save is a list of moves that's replayed by the current rules, so changing 1 or 2 would also change childhoods that are under way.
+
+1. **Should she go back to advice that let her down?** Advise cartoons at five and step in, win back her ear with the drums at nine, and at thirteen she leans to putting off her project, because you once said so. Had you stayed quiet at five, she wouldn't. The alternative is that advice which counted against you stops drawing her.
+2. **Should advice count when you've spared her its result?** It does now, for you or against you, so a result that she "never felt" can still decide whether she listens, asks and calls. The alternative is that it proves nothing, which would let you give bad advice at no cost as long as you step in.
+3. **Should later scenes follow from earlier picks?** Their words are fixed, so "Theo from the sandbox", Amara and the band turn up even if she never met or kept them. The alternative is a second wording for those scenes.
+4. **Is it enough that no kind returns while the save is intact?** Deleting moves from it by hand rewinds the story, and so does a reload after storage has filled up. In that case the page says that it couldn't save, in a notice whose Dismiss button shows even in the last chapter. Preventing either rewind would take a server.
+
 ## How she works
 
 This spoils the game a little.
@@ -21,14 +30,16 @@ This spoils the game a little.
 - She takes the five kinds at 9, 11, 13, 15 and 17. Each time that you choose for her, she wants that kind two years sooner.
 - She calls home if she would ask you about three kinds or more, and writes if about one or two. What she says depends on her day, which is a hard one if two things or more went badly.
 
+Tabs share one childhood. If another tab has changed it, an open question is withdrawn, and a press on a page that's out of date only brings that page up to date. The last chapter waits while its tab is hidden, and gives you the page's whole time again when you come back.
+
 ## What's proved
 
 These hold for every sequence of moves. The claims are in site/src/rules. They stop at the rules' answers: that the page draws those answers is only tested.
 
 - **Each kind belongs to one of you at a time, and none returns.** A kind crosses just when you hand it over, or when a scene opens at the age that she wants it or later. Each choice that you make for her takes two years off that age, and nothing else moves it. Once a kind is hers, you can't choose for her in it or step in.
 - **You can do all that the story offers.** Until the last chapter you can advise her or stay quiet in every decision, whoever holds it, and choose in any that's yours. You can step in just when her own pick is going badly in a kind that's yours, and hand a kind over at any other time.
-- **She gains judgment only where she has felt the result.** She remembers just the habits that she picked herself and wasn't rescued from, as they really turned out, and forgets none.
-- **Her choices draw only on her own experiences and the advice that she has heard.** Swap the options for any others of which she has felt and heard the same, and she picks the one in the same place, so she can't be going by how they will turn out. The advice that she remembers is just the advice that you gave.
+- **She gains judgment only where she has felt the result.** She remembers just the habits that she picked herself and wasn't rescued from, as they really turned out and with the age that she was, and forgets none.
+- **Her choices draw only on her own experiences and the advice that she has heard.** Swap the options for any others of which she has felt and heard the same, keep your tally the same, and she picks the one in the same place, so she can't be going by how they will turn out. The tally does include results that you rescued her from (question 2). The advice that she remembers is just the advice that you gave.
   - She never repeats a mistake that she has felt, and if she has felt any of the options go well, she takes one of those whatever you say.
   - Short of that, she takes your advice on something untried unless your tally is below zero. Then she chooses as if you had never spoken.
   - If you stay quiet, she does what she was leaning toward. Her stated reason never cites a memory or advice that she doesn't have.
@@ -42,21 +53,22 @@ The claims take the tables in habits.stet and plot.stet as given: the five ages,
 
 Three more are about saving, in site/src/app.stet and session.stet. The first two rely on Stet's experimental model of a page.
 
-- The page only calls the function that forgets a childhood after you've said yes.
+- The page only calls the function that forgets a childhood after you've said yes to a question. That it was the right question, about the same childhood, is only tested.
 - Only beginning, playing and forgetting write to the save.
-- Beginning never replaces a childhood, and a move is only ever added to the end of the save that it was made against. That's proved of the two functions that edit a save. That the page stores what they return is only tested.
+- Beginning never replaces a childhood, a move is only ever added to the end of the save that it was made against, and forgetting only erases the save that was on the page. That's proved of the three functions that edit a save. That the page gives them the right save, and stores what they return, is only tested.
 
-The compiler also checks, by a line in package.stet, that game.stet is the only file to ask the plot directly how a habit turns out. No rule is left to a check at run time, except that a save which can't be read opens at the cover.
+The compiler also checks, by two lines in package.stet, that game.stet is the only file to ask the plot directly how a habit turns out, and that only questions.stet asks you to confirm anything. No rule is left to a check at run time, except that a save which can't be read opens at the cover.
 
 ## What's only tested
 
 - All that the page shows: the shrinking menu, the sliding cards, her questions and thoughts, the notebook, the chart and its figures, and that the last chapter draws no controls. Twelve random childhoods are played on the page beside a plain model of the rules.
-- That the last chapter's clock makes its moves, and that all six endings can be reached.
-- The five ages, the age on each of her memories, and how she weighs a so-so memory or old advice.
-- That each option's words belong to the right habit, and that each scene has its own picture, with its options in the order of their words. The test knows each option's drawing by one shape in it.
-- Saving: reloads, two tabs, double clicks, and storage that's full, damaged or edited.
+- That the last chapter's clock makes its moves and waits for you, and that all six endings can be reached.
+- The five ages, and how she weighs a so-so memory or old advice.
+- That each option's label and each lesson belong to the right habit, and that each scene has its own picture, with its options in the order of their words. The test knows each option's drawing by one shape in it.
+- That the page fits a phone, and opens each scene at its top.
+- Saving: reloads, two tabs, a tab that has missed a save, double clicks, and storage that's full, damaged or edited.
 
-Nothing checks how the illustrations look, or that the prose and the wording of each lesson suit their habit. Those were checked by eye.
+Nothing checks how the illustrations look, or that the rest of the prose suits its scene, such as an option's result or what she says as a kind crosses. Those were checked by eye.
 
 ## The code
 
