@@ -12,8 +12,12 @@ pub fn open_book() -> BrowserTab {
 }
 
 // Lets her choose, and leaves her with the result.
-pub fn stay_quiet(tab: BrowserTab) {
-  tab.click("Stay quiet")
+pub fn stay_quiet(tab: BrowserTab) { press_and_let_her_feel_it(tab, "Stay quiet") }
+
+pub fn advise(tab: BrowserTab, option: Str) { press_and_let_her_feel_it(tab, "Advise: {option}") }
+
+fn press_and_let_her_feel_it(tab: BrowserTab, button: Str) {
+  tab.click(button)
   if tab.is_visible("Stay close, and let her feel it") {
     tab.click("Stay close, and let her feel it")
   }
