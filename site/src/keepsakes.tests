@@ -1,0 +1,111 @@
+// A keepsake is something that only certain picks bring into her life. Later words and pictures may
+// recall it only in a childhood where one of those was made.
+import test_tabs { css }
+import ./playing { open_with }
+import ./rules/game { Game, Move, replay }
+import ./rules/habits { Pick }
+import ./rules/parents { random_moves }
+import ./rules/plot { Scene }
+import ./story/endings { ending_of }
+import ./story/telling { telling }
+
+// `recalled_in` has the titles of the later pages that speak of it, if she has it.
+table Keepsake | word: Str     | scene: Scene | picks: List<Pick> | recalled_in: List<Text> = [] {
+  duck         | "duck"        | :park        | [0]
+  nettles      | "nettle"      | :park        | [1]
+  bucket       | "bucket"      | :sandbox     | [0]
+  snail        | "snail"       | :sandbox     | [1]
+  gerald       | "Gerald"      | :sandbox     | [1]
+  old_friend   | "sandbox"     | :sandbox     | [1]               | ["Theo and the Volcano"]
+  wand         | "wand"        | :fair        | [0]
+  carousel     | "carousel"    | :fair        | [2]
+  quarry_hill  | "Quarry"      | :bicycle     | [0]
+  pond         | "pond"        | :bicycle     | [2]
+  dinosaur     | "dinosaur"    | :photo       | [0]
+  skates       | "skate"       | :skates      | [0, 1]
+  crater       | "crater"      | :volcano     | [2]
+  french       | "French"      | :clubs       | [0]
+  drumming     | "drumming"    | :clubs       | [0, 2]            | ["Three Whole Weeks"]
+  library      | "librar"      | :lunch       | [1]
+  octopuses    | "octopus"     | :lunch       | [2]               | ["Across Town", "What She Said to Amara"]
+  cereal       | "cereal"      | :lunch       | [2]               | ["What She Said to Amara"]
+  rail_yard    | "rail yard"   | :pool        | [0]
+  frogs        | "frog"        | :birthday    | [0]
+  comet        | "comet"       | :birthday    | [1]
+  bean         | "bean"        | :project     | [2]
+  velvet       | "velvet"      | :dance       | [2]
+  drum_kit     | "drum"        | :drums       | [0, 1]
+  bike_shop    | "bike shop"   | :drums       | [1]
+  band         | "band"        | :drums       | [1]               | ["Five O’Clock"]
+  gas_station  | "gas station" | :party       | [0]
+  lake         | "lake"        | :exam        | [1]
+  tulip        | "tulip"       | :tram        | [1]
+  taxi         | "taxi"        | :kitchen     | [0]
+  rice         | "rice"        | :kitchen     | [2]               | ["She Almost Calls"]
+}
+
+fn Keepsake.is_hers(self, game: Game) -> Bool {
+  game.turns.any(turn => turn.scene == @scene and @picks.has(turn.pick))
+}
+
+data Page { title: Text, words: Text }
+
+// All that the scene at hand could say, whichever option is picked.
+fn page_of(game: Game) -> Page {
+  told = telling(game.scene)
+  var parts: List<Text> = [told.title, told.setup, told.question]
+  for option in told.options { parts.extend([option.label, option.result]) }
+  if told.rescue is some(rescue) { parts.extend([rescue.offer, rescue.result]) }
+  Page { title: told.title, words: parts.join(" ") }
+}
+
+// A page for each scene, as it opened, and then the ending.
+fn pages_of(moves: [Move]) -> List<Page> {
+  var game = Game(), pages = List<Page>()
+  for move in moves {
+    if pages.size == Int(game.scene) { pages.push(page_of(game)) }
+    _ = game.play(move)
+  }
+
+  ending = ending_of(game)
+  pages + [Page { title: ending.title, words: ending.words }]
+}
+
+test "later words recall just what happened, whoever picked it" {
+  moves = random_moves(each(0..300))
+  game = replay(moves)
+  pages = pages_of(moves)
+  for keepsake in Keepsake.all {
+    later = pages[Int(keepsake.scene) + 1..]
+    recalling = later.filter(page => page.words.contains(keepsake.word))
+    due = later.filter(page => keepsake.is_hers(game) and keepsake.recalled_in.has(page.title))
+    expect recalling.map(page => page.title) == due.map(page => page.title)
+  }
+}
+
+// Each keepsake that a later picture has, with a selector for one of its shapes.
+table Drawing      | keepsake: Keepsake | scene: Scene | shape: Str {
+  drum_poster      | :drumming          | :dance       | "g.red circle.cream"
+  octopus_on_phone | :octopuses         | :quarrel     | ".spot-0 circle.pink"
+  framed_kit       | :band              | :exam        | "g.red circle.cream"
+  drum_in_pile     | :band              | :shifts      | ".spot-0 path.red"
+}
+
+fn childhood_picking(scene: Scene, pick: Pick) -> List<Move> {
+  for seed in 0..300 {
+    moves = random_moves(seed)
+    if replay(moves).turns[Int(scene)].pick == pick { return moves }
+  }
+
+  panic("no childhood has that pick")
+}
+
+test "later pictures recall just what happened" with test_tabs {
+  set_time_limit(120s)
+  drawing = Drawing.all[each(0..Drawing.all.size)]
+  pick: Pick = each(0, 1, 2)
+  var moves = childhood_picking(drawing.keepsake.scene, pick)
+  while replay(moves).scene != drawing.scene { _ = moves.pop() }
+  tab = open_with(moves)
+  expect (tab.count(css(".picture {drawing.shape}")) > 0) == drawing.keepsake.picks.has(pick)
+}
