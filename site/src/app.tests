@@ -1,6 +1,6 @@
 import test_tabs { css }
 import ./playing { open_after, open_book, stay_quiet_until }
-import ./story/telling { telling }
+import ./story/first_chapter
 
 with test_tabs
 
@@ -89,7 +89,7 @@ test "advice that she takes is told with its own result, and a so-so one proves 
   tab.click("Advise: The gray pair that matches")
   expect tab.has_text(css(".decided"), "You advised it, and she chose it: The gray pair")
   expect tab.texts(css(".thinking")) == ["She’s willing to take your word for it."]
-  expect tab.texts(css(".result .prose")) == [telling(:socks).options[1].result]
+  expect tab.texts(css(".result .prose")) == [first_chapter.socks.options[1].result]
   expect tab.texts(css("#notes-clothes .advice"))
     == ["At 3 you advised The gray pair that matches. That proved nothing."]
 }

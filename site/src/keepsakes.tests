@@ -5,6 +5,7 @@ import ./playing { open_with }
 import ./rules/game { Game, Move, replay }
 import ./rules/habits { Pick }
 import ./rules/parents { random_moves }
+import ./rules/past { past_of }
 import ./rules/plot { Scene }
 import ./story/endings { ending_of }
 import ./story/telling { telling }
@@ -52,7 +53,7 @@ data Page { title: Text, words: Text }
 
 // All that the scene at hand could say, whichever option is picked.
 fn page_of(game: Game) -> Page {
-  told = telling(game.scene)
+  told = telling(game.scene, past_of(game))
   var parts: List<Text> = [told.title, told.setup, told.question]
   for option in told.options { parts.extend([option.label, option.result]) }
   if told.rescue is some(rescue) { parts.extend([rescue.offer, rescue.result]) }

@@ -2,6 +2,7 @@
 import json { Json }
 import storage
 import ./rules/game { Move, replay }
+import ./rules/past { past_of }
 
 pub type Coloring = fair | golden | tan | deep
 pub data Daughter { name: Text, coloring: Coloring }
@@ -40,6 +41,7 @@ live store = storage.slot("childhood", Saved {})
 pub live shown = @store.value
 pub live daughter = @shown.daughter
 pub live game = replay(@shown.moves)
+pub live past = past_of(@game)
 
 pub fn begin(daughter: Daughter) { @store.change(saved => saved.begin(daughter)) }
 

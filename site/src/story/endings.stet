@@ -2,6 +2,7 @@
 import ../rules/ending { Day, contact, last_day, trusted_kinds }
 import ../rules/game { Game }
 import ../rules/habits { Kind }
+import ../rules/past { past_of }
 
 pub table evening(day: Day) -> Str {
   :good => "It has been, on the whole, a good day."
@@ -32,6 +33,7 @@ pub fn listed(kinds: [Kind]) -> Text {
 pub data Ending { title: Text, words: Text }
 
 pub fn ending_of(game: Game) -> Ending {
+  food = if past_of(game).cooked_the_rice { "rice" } else { "soup" }
   match (contact(game.mind), last_day(game)) {
     (:call, :good) => Ending {
       title: "She Calls",
@@ -53,8 +55,8 @@ pub fn ending_of(game: Game) -> Ending {
     (:message, :hard) => Ending {
       title: "She Almost Calls",
       words: "Three dots appear, and go, and appear again. What comes in the end is, “how long does"
-        + " rice keep.” You tell her. You know that it isn’t the question, and you leave the phone"
-        + " by the bed.",
+        + " {food} keep.” You tell her. You know that it isn’t the question, and you leave the"
+        + " phone by the bed.",
     }
     (:silence, :good) => Ending {
       title: "She Doesn’t Call",

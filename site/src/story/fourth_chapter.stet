@@ -1,5 +1,6 @@
 // Out of Earshot, from fourteen to eighteen. By now only her time could still be yours, and she has
 // that before the exam, so there are no rescues.
+import ../rules/past { Past }
 import ./telling { Option, Telling }
 
 pub const dance = Telling {
@@ -72,27 +73,35 @@ pub const party = Telling {
   ],
 }
 
-pub const quarrel = Telling {
-  title: "What She Said to Amara",
-  setup: "It was a joke, and it got a laugh, and it was about something Amara had told nobody"
-    + " else. That was six days ago. The cereal is lasting twice as long.",
-  question: "Did you ever say something you couldn’t take back?",
-  options: [
-    Option {
-      label: "Act as if nothing happened",
-      result: "She sends a funny picture of an octopus. It’s marked as read. It goes on being"
-        + " marked as read all summer.",
-    },
-    Option {
-      label: "Turn up at her door in the rain",
-      result: "She says it without a single “but”. Amara leaves her standing there for a full"
-        + " minute, and then brings a towel.",
-    },
-    Option {
-      label: "Give her some space",
-      result: "By the fall they’re speaking again, politely, like people on a train.",
-    },
-  ],
+pub fn quarrel(past: Past) -> Telling {
+  (sign_of_it, animal) = if past.asked_about_octopuses {
+    ("The cereal is lasting twice as long.", "an octopus")
+  } else {
+    ("Her phone has never been so well charged.", "a cat")
+  }
+
+  Telling {
+    title: "What She Said to Amara",
+    setup: "It was a joke, and it got a laugh, and it was about something Amara had told nobody"
+      + " else. That was six days ago. {sign_of_it}",
+    question: "Did you ever say something you couldn’t take back?",
+    options: [
+      Option {
+        label: "Act as if nothing happened",
+        result: "She sends a funny picture of {animal}. It’s marked as read. It goes on being"
+          + " marked as read all summer.",
+      },
+      Option {
+        label: "Turn up at her door in the rain",
+        result: "She says it without a single “but”. Amara leaves her standing there for a full"
+          + " minute, and then brings a towel.",
+      },
+      Option {
+        label: "Give her some space",
+        result: "By the fall they’re speaking again, politely, like people on a train.",
+      },
+    ],
+  }
 }
 
 pub const exam = Telling {

@@ -1,4 +1,5 @@
 // Her Own Road: one day at nineteen, three hundred miles away. Nobody is there to ask.
+import ../rules/past { Past }
 import ./telling { Option, Telling }
 
 pub const sleet = Telling {
@@ -63,25 +64,33 @@ pub const wheel = Telling {
   ],
 }
 
-pub const shifts = Telling {
-  title: "Five O’Clock",
-  setup: "She has an essay due tomorrow and a band to rehearse with, and her new boss wonders"
-    + " whether she could possibly stay until ten.",
-  options: [
-    Option {
-      label: "Say yes to everything",
-      result: "She does all three, badly, and cries for a short while in a supply closet.",
-    },
-    Option {
-      label: "“Not tonight, sorry”",
-      result: "Her heart pounds. Her boss says, “Sure,” and asks somebody else. That’s all that"
-        + " happens.",
-    },
-    Option {
-      label: "Stay an hour, and skimp the essay",
-      result: "Nobody is angry, and nobody is pleased.",
-    },
-  ],
+pub fn shifts(past: Past) -> Telling {
+  (other_plan, muddle) = if past.kept_the_band {
+    ("a band to rehearse with", "all three, badly")
+  } else {
+    ("a mountain of laundry to climb", "the shift and the essay badly, turns the laundry pink")
+  }
+
+  Telling {
+    title: "Five O’Clock",
+    setup: "She has an essay due tomorrow and {other_plan}, and her new boss wonders whether she"
+      + " could possibly stay until ten.",
+    options: [
+      Option {
+        label: "Say yes to everything",
+        result: "She does {muddle}, and cries for a short while in a supply closet.",
+      },
+      Option {
+        label: "“Not tonight, sorry”",
+        result: "Her heart pounds. Her boss says, “Sure,” and asks somebody else. That’s all that"
+          + " happens.",
+      },
+      Option {
+        label: "Stay an hour, and skimp the essay",
+        result: "Nobody is angry, and nobody is pleased.",
+      },
+    ],
+  }
 }
 
 pub const kitchen = Telling {

@@ -3,6 +3,7 @@ import ../rules/custody { Passing }
 import ../rules/game { Game, Turn }
 import ../rules/habits { Habit, Kind, Outcome }
 import ../rules/mind { Verdict }
+import ../rules/past { past_of }
 import ../rules/reasons { Reason }
 import ./lessons { lesson }
 import ./telling { telling }
@@ -15,7 +16,7 @@ pub table outcome_label(outcome: Outcome) -> Str {
 
 // Describes the picture, for someone who can't see it.
 pub fn caption(game: Game) -> Text {
-  told = telling(game.scene)
+  told = telling(game.scene, past_of(game))
   if game.stage is :wobbling(turn) | :settled(turn) {
     return "She stands by what was picked: {told.options[turn.pick].label}."
   }

@@ -1,4 +1,5 @@
 // A Hand on the Seat, from six to nine.
+import ../rules/past { Past }
 import ./telling { Option, Rescue, Telling }
 
 pub const bicycle = Telling {
@@ -87,33 +88,41 @@ pub const skates = Telling {
   },
 }
 
-pub const volcano = Telling {
-  title: "Theo and the Volcano",
-  setup: "It took her nine days to build, and Theo from the sandbox has sat on it. He’s"
-    + " standing there with papier-mâché on his trousers, not saying anything.",
-  question: "I’m so angry my ears are hot. What do I do?",
-  options: [
-    Option {
-      label: "Play by herself for a while",
-      result: "She spends a week of recesses by the fence. It blows over, more or less, like"
-        + " weather.",
+pub fn volcano(past: Past) -> Telling {
+  theo = if past.met_theo_at_four {
+    "Theo from the sandbox"
+  } else {
+    "her friend Theo, who shares her desk and most of her colds,"
+  }
+
+  Telling {
+    title: "Theo and the Volcano",
+    setup: "It took her nine days to build, and {theo} has sat on it. He’s standing there with"
+      + " papier-mâché on his trousers, not saying anything.",
+    question: "I’m so angry my ears are hot. What do I do?",
+    options: [
+      Option {
+        label: "Play by herself for a while",
+        result: "She spends a week of recesses by the fence. It blows over, more or less, like"
+          + " weather.",
+      },
+      Option {
+        label: "Be nice, and say it’s fine",
+        result: "She smiles until her face hurts. It isn’t fine, and ten days later it all comes"
+          + " out, at his birthday party, over a balloon.",
+      },
+      Option {
+        label: "Tell him that she’s furious",
+        result: "She shouts, he cries, and she cries. Then they build another, with a crater the"
+          + " shape of Theo, and it’s better.",
+      },
+    ],
+    rescue: Rescue {
+      offer: "Smooth it over with his dad",
+      result: "Two parents and a pot of coffee sort it out. The children are told that they’re"
+        + " friends again.",
     },
-    Option {
-      label: "Be nice, and say it’s fine",
-      result: "She smiles until her face hurts. It isn’t fine, and ten days later it all comes"
-        + " out, at his birthday party, over a balloon.",
-    },
-    Option {
-      label: "Tell him that she’s furious",
-      result: "She shouts, he cries, and she cries. Then they build another, with a crater the"
-        + " shape of Theo, and it’s better.",
-    },
-  ],
-  rescue: Rescue {
-    offer: "Smooth it over with his dad",
-    result: "Two parents and a pot of coffee sort it out. The children are told that they’re"
-      + " friends again.",
-  },
+  }
 }
 
 pub const clubs = Telling {

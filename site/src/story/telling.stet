@@ -1,4 +1,5 @@
 // The words for each scene.
+import ../rules/past { Past }
 import ../rules/plot { Scene }
 import ./first_chapter
 import ./fourth_chapter
@@ -19,7 +20,8 @@ pub data Telling {
   rescue: Rescue? = none,
 }
 
-pub fn telling(scene: Scene) -> Telling {
+// A scene that recalls an earlier pick has a second wording, for when that pick wasn't made.
+pub fn telling(scene: Scene, past: Past) -> Telling {
   match scene {
     :socks => first_chapter.socks
     :park => first_chapter.park
@@ -29,22 +31,22 @@ pub fn telling(scene: Scene) -> Telling {
     :bicycle => second_chapter.bicycle
     :photo => second_chapter.photo
     :skates => second_chapter.skates
-    :volcano => second_chapter.volcano
+    :volcano => second_chapter.volcano(past)
     :clubs => second_chapter.clubs
     :lunch => third_chapter.lunch
     :hike => third_chapter.hike
-    :pool => third_chapter.pool
+    :pool => third_chapter.pool(past)
     :birthday => third_chapter.birthday
-    :project => third_chapter.project
+    :project => third_chapter.project(past)
     :dance => fourth_chapter.dance
     :drums => fourth_chapter.drums
     :party => fourth_chapter.party
-    :quarrel => fourth_chapter.quarrel
+    :quarrel => fourth_chapter.quarrel(past)
     :exam => fourth_chapter.exam
     :sleet => last_chapter.sleet
     :tram => last_chapter.tram
     :wheel => last_chapter.wheel
-    :shifts => last_chapter.shifts
+    :shifts => last_chapter.shifts(past)
     :kitchen => last_chapter.kitchen
   }
 }

@@ -1,24 +1,24 @@
 import ../rules/habits { Outcome }
 import ../rules/plot { outcome_of }
 
-test "a scene has a rescue exactly if its kind can still be yours" (scene: Scene) {
-  expect (telling(scene).rescue is not none) == (scene.age < scene.kind().due_age)
+test "a scene has a rescue exactly if its kind can still be yours" (scene: Scene, past: Past) {
+  expect (telling(scene, past).rescue is not none) == (scene.age < scene.kind().due_age)
 }
 
-test "she has a question ready in every scene where she could ask one" (scene: Scene) {
-  expect telling(scene).question.is_empty() == (scene.chapter is :first | :last)
+test "she has a question ready in every scene where she could ask one" (scene: Scene, past: Past) {
+  expect telling(scene, past).question.is_empty() == (scene.chapter is :first | :last)
 }
 
-fn labels_going(outcome: Outcome) -> List<Text> {
+fn labels_going(outcome: Outcome, past: Past) -> List<Text> {
   Scene.all.map(scene => {
     pick =
       scene.options.find_where(habit => outcome_of(habit) == outcome) else panic("no such option")
-    telling(scene).options[pick].label
+    telling(scene, past).options[pick].label
   })
 }
 
 // The words and the plot are in different files, and only their order ties them together.
-test "the options that go well and badly are the ones whose words say so" {
+test "the options that go well and badly are the ones whose words say so" (past: Past) {
   best = [
     "wool", "duck", "snail", "carousel", "legs", "pond", "dinosaur", "jar", "furious", "drums",
     "octopuses", "raincoat", "buses", "observatory", "bean", "velvet", "bike shop", "train", "door",
@@ -30,6 +30,6 @@ test "the options that go well and badly are the ones whose words say so" {
     "car", "nothing happened", "all night", "thin coat", "alley", "easy terms", "everything",
     "taxi",
   ]
-  for place, label in labels_going(:well) { expect label.contains(best[place]) }
-  for place, label in labels_going(:badly) { expect label.contains(worst[place]) }
+  for place, label in labels_going(:well, past) { expect label.contains(best[place]) }
+  for place, label in labels_going(:badly, past) { expect label.contains(worst[place]) }
 }

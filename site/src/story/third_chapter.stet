@@ -1,4 +1,5 @@
 // Running Alongside, from ten to thirteen.
+import ../rules/past { Past }
 import ./telling { Option, Rescue, Telling }
 
 pub const lunch = Telling {
@@ -51,32 +52,40 @@ pub const hike = Telling {
   ],
 }
 
-pub const pool = Telling {
-  title: "Across Town",
-  setup: "Amara of the octopuses is having a swimming party at two, on the far side of town."
-    + " She has never gone that far on her own, and has mentioned this several times.",
-  question: "If you were me, how would you get there?",
-  options: [
-    Option {
-      label: "Cut through the rail yard",
-      result: "On the map it’s an inch. In life it’s a locked gate, a second locked gate and a"
-        + " dog. It’s ten past two.",
+pub fn pool(past: Past) -> Telling {
+  amara = if past.asked_about_octopuses {
+    "Amara of the octopuses"
+  } else {
+    "Her new friend Amara, who has the next locker and a laugh like a goose,"
+  }
+
+  Telling {
+    title: "Across Town",
+    setup: "{amara} is having a swimming party at two, on the far side of town. She has never"
+      + " gone that far on her own, and has mentioned this several times.",
+    question: "If you were me, how would you get there?",
+    options: [
+      Option {
+        label: "Cut through the rail yard",
+        result: "On the map it’s an inch. In life it’s a locked gate, a second locked gate and a"
+          + " dog. It’s ten past two.",
+      },
+      Option {
+        label: "Two buses, an hour early",
+        result: "She gets on the wrong one, notices, gets off, and is still the first to arrive."
+          + " She comes home about a foot taller.",
+      },
+      Option {
+        label: "A lift from you, as ever",
+        result: "She asks to be dropped around the corner. She looks at the buses on the way.",
+      },
+    ],
+    rescue: Rescue {
+      offer: "Drive out and find her",
+      result: "You have her at the pool in nine minutes. She tells everyone that she came by the"
+        + " rail yard, and it was easy.",
     },
-    Option {
-      label: "Two buses, an hour early",
-      result: "She gets on the wrong one, notices, gets off, and is still the first to arrive."
-        + " She comes home about a foot taller.",
-    },
-    Option {
-      label: "A lift from you, as ever",
-      result: "She asks to be dropped around the corner. She looks at the buses on the way.",
-    },
-  ],
-  rescue: Rescue {
-    offer: "Drive out and find her",
-    result: "You have her at the pool in nine minutes. She tells everyone that she came by the"
-      + " rail yard, and it was easy.",
-  },
+  }
 }
 
 pub const birthday = Telling {
@@ -105,30 +114,34 @@ pub const birthday = Telling {
   },
 }
 
-pub const project = Telling {
-  title: "Three Whole Weeks",
-  setup: "The science project is due in three weeks, which is practically never. She has half"
-    + " an idea about whether beans like drumming.",
-  question: "Three weeks is loads of time. Isn’t it?",
-  options: [
-    Option {
-      label: "The potato clock from the kit",
-      result: "It takes an afternoon, and it tells the time. So do four other potato clocks.",
+pub fn project(past: Past) -> Telling {
+  noise = if past.drummed_at_nine { "drumming" } else { "opera" }
+
+  Telling {
+    title: "Three Whole Weeks",
+    setup: "The science project is due in three weeks, which is practically never. She has half"
+      + " an idea about whether beans like {noise}.",
+    question: "Three weeks is loads of time. Isn’t it?",
+    options: [
+      Option {
+        label: "The potato clock from the kit",
+        result: "It takes an afternoon, and it tells the time. So do four other potato clocks.",
+      },
+      Option {
+        label: "Wait for a really good idea",
+        result: "The idea arrives at nine on the last night, and it’s brilliant. It needs three"
+          + " weeks.",
+      },
+      Option {
+        label: "Plant one bean tonight",
+        result: "It takes ten minutes, and then she has to know. The beans turn out not to care"
+          + " about {noise}, and she has a graph to prove it.",
+      },
+    ],
+    rescue: Rescue {
+      offer: "Write a note to the teacher",
+      result: "You plead a family emergency, and feel like one. She gets another two weeks, and"
+        + " starts on the last night.",
     },
-    Option {
-      label: "Wait for a really good idea",
-      result: "The idea arrives at nine on the last night, and it’s brilliant. It needs three"
-        + " weeks.",
-    },
-    Option {
-      label: "Plant one bean tonight",
-      result: "It takes ten minutes, and then she has to know. The beans turn out not to care"
-        + " about drumming, and she has a graph to prove it.",
-    },
-  ],
-  rescue: Rescue {
-    offer: "Write a note to the teacher",
-    result: "You plead a family emergency, and feel like one. She gets another two weeks, and"
-      + " starts on the last night.",
-  },
+  }
 }

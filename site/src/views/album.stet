@@ -95,7 +95,7 @@ view Lifeline(kind: Kind) {
 }
 
 view Mark(turn: Turn) {
-  live told = telling(turn.scene)
+  live told = telling(turn.scene, session.past)
   live summary = "Age {turn.scene.age}: {@told.options[turn.pick].label}. {your_part(turn).label}. {narration.outcome_label(turn.outcome())}."
 
   <span

@@ -37,7 +37,7 @@ pub view Timekeeper() {
 // What stands where the menu used to be.
 pub view Onlooker() {
   <ul class="options">
-    for option in telling(session.game.scene).options key option.label {
+    for option in telling(session.game.scene, session.past).options key option.label {
       <li>{option.label}</li>
     }
   </ul>
@@ -53,7 +53,7 @@ pub view Diary() {
       <h2>"Her day"</h2>
       <ol>
         for turn in @turns key turn.scene {
-          told = telling(turn.scene)
+          told = telling(turn.scene, session.past)
           <li>
             <h3>{told.title}</h3>
             <strong>{told.options[turn.pick].label}</strong>

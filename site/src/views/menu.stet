@@ -24,7 +24,7 @@ fn play_and_read_on(move: Move) {
 
 pub view Menu() {
   live game = session.game
-  live told = telling(@game.scene)
+  live told = telling(@game.scene, session.past)
 
   if @game.is_asking() {
     <p class="question"><span>"She asks you"</span> <q>{@told.question}</q></p>

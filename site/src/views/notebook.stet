@@ -46,7 +46,7 @@ view Entries(kind: Kind) {
         advice = turn.advice() else continue
         <li class="advice">
           "At {advice.age} you advised "
-          <i>{telling(turn.scene).options[pick].label}</i>
+          <i>{telling(turn.scene, session.past).options[pick].label}</i>
           ". That {verdict_label(advice.verdict)}."
         </li>
       }

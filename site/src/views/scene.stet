@@ -17,7 +17,7 @@ pub view ScenePage() {
   if session.game.allows(:time_passes) { <Timekeeper/> }
   <div class="words" aria-live={if session.game.is_last_chapter() { "polite" } else { "off" }}>
     <hgroup>
-      <h2 id="scene-title" tabindex="-1">{telling(@scene).title}</h2>
+      <h2 id="scene-title" tabindex="-1">{telling(@scene, session.past).title}</h2>
       <p class="tag" class.hers={session.game.is_hers()}>
         "Age {@scene.age} · {@scene.kind().label} · "
         if session.game.is_hers() { "hers to decide" } else { "yours to decide" }
@@ -25,7 +25,7 @@ pub view ScenePage() {
     </hgroup>
     match session.game.stage {
       :deciding => {
-        <p class="prose">{telling(@scene).setup}</p>
+        <p class="prose">{telling(@scene, session.past).setup}</p>
         if session.game.is_last_chapter() { <Onlooker/> } else { <Menu/> }
       }
       :wobbling(turn) => {
@@ -57,7 +57,7 @@ pub view News() {
 }
 
 pub view Result(turn: Turn) {
-  live told = telling(turn.scene)
+  live told = telling(turn.scene, session.past)
 
   <div id="result" class="result" tabindex="-1">
     <p class="decided">
@@ -77,7 +77,7 @@ pub view Result(turn: Turn) {
 view Wobble() {
   <div class="wobble">
     <p>"You could still put this right."</p>
-    if telling(session.game.scene).rescue is some(rescue) {
+    if telling(session.game.scene, session.past).rescue is some(rescue) {
       <MoveButton move={:step_in} class="choose">
         <Icon name={icons.life_buoy}/>{rescue.offer}
       </MoveButton>
