@@ -1,4 +1,5 @@
 // The pictures for Out of Earshot.
+import ../rules/past { Past }
 import ./person { Person }
 import ./scenery {
   At, Casement, Cloud, Frame, House, Moon, Other, Outdoors, Pavement, Room, Scatter, Shelf,
@@ -8,7 +9,7 @@ import ./things {
   Bicycle, Book, Car, Coin, Dress, Drum, Paper, Phone, PriceTag, Shirt, Sparkle, Tram, Wrench,
 }
 
-pub view Dance() {
+pub view Dance(past: Past) {
   <Room wall="plum" floor="brown"/>
   <At x={104} y={284}>
     <path class="white" d="M0 0v-236h96V0z"/>
@@ -18,7 +19,7 @@ pub view Dance() {
     <text class="white" x="50" y="-178" font-size="14">"KNOCK"</text>
   </At>
   <Casement x={400} outside="navy" curtains="teal"><Moon x={84} y={44}/></Casement>
-  <Frame x={640} y={100}><At x={6} y={24} size={0.45} paint="red"><Drum/></At></Frame>
+  <Poster x={640} y={100} has_drums={past.drummed_at_nine}/>
   <Frame x={730} y={120}><Sparkle x={0} y={0} paint="pink"/></Frame>
   <path
     class="gold line"
@@ -39,6 +40,16 @@ pub view Dance() {
       <circle class="gold" cx="6" cy="-42" r="3"/>
     </g>
   </Spot>
+}
+
+view Poster(x: Int, y: Int, has_drums: Bool) {
+  <Frame x={x} y={y}>
+    if has_drums {
+      <At x={6} y={24} size={0.45} paint="red"><Drum/></At>
+    } else {
+      <At x={0} y={18} size={0.5} paint="gold"><Bicycle/></At>
+    }
+  </Frame>
 }
 
 pub view Drums() {
@@ -85,7 +96,7 @@ pub view Party() {
   </Spot>
 }
 
-pub view Quarrel() {
+pub view Quarrel(past: Past) {
   <Outdoors sky="gray" hills="slate" land="pine"/>
   <Cloud x={160} y={48} size={1.6} paint="fog"/>
   <Cloud x={700} y={56} size={1.3} paint="fog"/>
@@ -99,8 +110,18 @@ pub view Quarrel() {
   <Spot pick={0}>
     <Phone>
       <rect class="sky" x="-18" y="-34" width="40" height="42" rx="8"/>
-      <circle class="pink" cx="2" cy="-19" r="9"/>
-      <path class="pink line" d="M-4-13q-2 10-10 8M0-11q0 10-5 12M4-11q0 10 5 12M8-13q2 10 10 8"/>
+      if past.asked_about_octopuses {
+        <circle class="pink" cx="2" cy="-19" r="9"/>
+        <path class="pink line" d="M-4-13q-2 10-10 8M0-11q0 10-5 12M4-11q0 10 5 12M8-13q2 10 10 8"/>
+      } else {
+        <path class="coral soft" d="M-9-9v-18l7 7h8l7-7v18q-1 10-11 10t-11-10"/>
+        <path class="ink line" d="M-3-12h.1M7-12h.1"/>
+        <path
+          class="ink line"
+          stroke-width="1"
+          d="M-1-6l3 2l3-2M-7-6l-9-2M-7-4l-9 3M11-6l9-2M11-4l9 3"
+        />
+      }
       <text class="slate" x="8" y="22" font-size="11">"Read"</text>
     </Phone>
   </Spot>
@@ -117,13 +138,13 @@ pub view Quarrel() {
   </Spot>
 }
 
-pub view Exam() {
+pub view Exam(past: Past) {
   <Room wall="blush"/>
   <Casement x={330} outside="peach">
     <Sun x={66} y={76} paint="coral"/>
     <path class="water" d="M0 84h130v36H0z"/>
   </Casement>
-  <Frame x={560} y={84}><At x={6} y={24} size={0.45} paint="red"><Drum/></At></Frame>
+  <Poster x={560} y={84} has_drums={past.kept_the_band}/>
   <Shelf x={630} y={116}/>
   <At x={150} y={296}>
     <path class="sand" d="M-38 0v-56h76V0zM-26-58v-44h56v44z"/>

@@ -1,4 +1,5 @@
 // The pictures for Her Own Road. You aren't in any of them.
+import ../rules/past { Past }
 import ./person { Person }
 import ./scenery {
   At, Board, Casement, Cloud, Frame, Moon, Other, Outdoors, Pavement, Room, Scatter, Shelf,
@@ -91,7 +92,7 @@ pub view Wheel() {
   <Spot pick={2}><PiggyBank/></Spot>
 }
 
-pub view Shifts() {
+pub view Shifts(past: Past) {
   <Room wall="sand" floor="brown"/>
   <Casement x={40} outside="plum" curtains="pine">
     <Cloud x={70} y={60} size={0.6} paint="peach"/>
@@ -104,7 +105,14 @@ pub view Shifts() {
   <WallClock x={720} y={70} hour={5}/>
   <Spot pick={0}>
     <At x={0} y={0} paint="navy"><Book y={0}/><Book y={-18} tilt={-6}/></At>
-    <path class="red soft" d="M-24-40l52-2l3-28l-54-3z"/>
+    if past.kept_the_band {
+      <path class="red soft" d="M-24-40l52-2l3-28l-54-3z"/>
+    } else {
+      <path class="water soft" d="M-26-66q6-12 18-6q12-8 20 0q14-4 18 6z"/>
+      <path class="wood soft" d="M-22-40l48-2l7-23l-62-2z"/>
+      <path class="brown line" stroke-width="2" d="M-14-60l2 14M-3-60v14M8-60v14M19-60l-2 14"/>
+      <g transform="translate(-34 -34) scale(-.42 .42)" class="pink"><Sock/></g>
+    }
     <path class="teal line" stroke-width="6" d="M-34-80l70 6"/>
     <path class="gold" d="M-22-108l26 2l-4 24l-20-2zM10-104l26 2l-5 24l-20-2z"/>
   </Spot>

@@ -1,6 +1,7 @@
 // A scene's illustration: its backdrop and options, with the two of you in front.
 import ../rules/game { Game, Turn }
 import ../rules/habits { Outcome }
+import ../rules/past { Past, past_of }
 import ../rules/plot { Scene }
 import ./first_chapter
 import ./person { Person, Pose, adult, height, her_hair }
@@ -61,7 +62,7 @@ pub view Picture(game: Game, description: Str) {
     role="img"
     aria-label={description}
   >
-    <Backdrop scene={game.scene}/>
+    <Backdrop scene={game.scene} past={past_of(game)}/>
     if game.stage == :deciding {
       <circle class="coral line wish" cx={spot_x(game.leaning())} cy={ground - 58} r="72"/>
     }
@@ -101,7 +102,7 @@ view Weather(mood: Outcome?) {
   }
 }
 
-view Backdrop(scene: Scene) {
+view Backdrop(scene: Scene, past: Past) {
   match scene {
     :socks => <first_chapter.Socks/>
     :park => <first_chapter.Park/>
@@ -118,15 +119,15 @@ view Backdrop(scene: Scene) {
     :pool => <third_chapter.Pool/>
     :birthday => <third_chapter.Birthday/>
     :project => <third_chapter.Project/>
-    :dance => <fourth_chapter.Dance/>
+    :dance => <fourth_chapter.Dance past={past}/>
     :drums => <fourth_chapter.Drums/>
     :party => <fourth_chapter.Party/>
-    :quarrel => <fourth_chapter.Quarrel/>
-    :exam => <fourth_chapter.Exam/>
+    :quarrel => <fourth_chapter.Quarrel past={past}/>
+    :exam => <fourth_chapter.Exam past={past}/>
     :sleet => <last_chapter.Sleet/>
     :tram => <last_chapter.Trams/>
     :wheel => <last_chapter.Wheel/>
-    :shifts => <last_chapter.Shifts/>
+    :shifts => <last_chapter.Shifts past={past}/>
     :kitchen => <last_chapter.Kitchen/>
   }
 }
