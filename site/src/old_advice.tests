@@ -1,0 +1,36 @@
+// What she makes of advice that you gave in an earlier scene.
+import test_tabs { BrowserTab, css }
+import ./playing { advise, open_book, stay_quiet_until }
+
+with test_tabs
+
+fn leaning_and_why(tab: BrowserTab) -> List<Text> { tab.texts(css(".leaning strong, .thinking")) }
+
+test "advice that let her down doesn't draw her back, though you can give it again" {
+  tab = open_book()
+  stay_quiet_until(tab, "A Card for Grandma")
+  tab.click("Advise: Cartoons first, card later")
+  tab.click("Make it yourself tonight")
+  stay_quiet_until(tab, "The Sign-Up Sheets")
+  advise(tab, "Only drums, and four empty days")
+  stay_quiet_until(tab, "Three Whole Weeks")
+  expect leaning_and_why(tab) == [
+    "The potato clock from the kit",
+    "It’s nearest to hand, and she has never felt how it turns out.",
+  ]
+  tab.click("Advise: Wait for a really good idea")
+  expect tab.texts(css(".decided strong, .thinking"))
+    == ["Wait for a really good idea", "She’s willing to take your word for it."]
+}
+
+test "she still goes by your old advice for another habit of the same kind" {
+  tab = open_book()
+  stay_quiet_until(tab, "Three Ways to the Park")
+  advise(tab, "Through the gap in the hedge")
+  stay_quiet_until(tab, "No Training Wheels")
+  advise(tab, "Walk the pond loop, then ride it")
+  expect tab.has_text(css(".for-you"), "She wishes she had listened.")
+  stay_quiet_until(tab, "Getting Home")
+  expect leaning_and_why(tab)
+    == ["The last train, looked up first", "She remembers something that you said years ago."]
+}
