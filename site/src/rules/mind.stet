@@ -186,6 +186,29 @@ pub proof fn she_cannot_see_ahead(
   claim one.decide(options, advised) == other.decide(other_options, other_advised)
 }
 
+// Once advice for a habit has counted against you, she takes that habit only if you advise it
+// afresh, or if she would have anyway had you never spoken.
+pub proof fn failed_advice_never_draws_her_back(mind: Mind, options: Options, advised: Habit?) {
+  spec pick = mind.decide(options, advised)
+  spec has_let_her_down = mind.advice.any(a => a.habit == options[pick] and a.verdict == :misled)
+  claim if has_let_her_down and advised != options[pick] {
+    pick == Mind { memories: mind.memories }.decide(options, none)
+  }
+}
+
+// While she's listening, all your other advice still counts: a little if it's old, and more if it's
+// for the scene at hand, whatever came of advising that habit before.
+pub proof fn other_advice_still_draws_her(mind: Mind, habit: Habit, advised: Habit?) {
+  require mind.trust(habit.kind) >= 0
+
+  spec added = mind.pull(habit, advised) - Mind { memories: mind.memories }.pull(habit, none)
+  claim if advised == habit {
+    added == if mind.asks_for_help(habit.kind) { 5 } else { 2 }
+  } else if mind.advice.all(a => a.habit != habit or a.verdict != :misled) {
+    added == if mind.advice.any(a => a.habit == habit) { 1 } else { 0 }
+  }
+}
+
 // Once you have misled her more often than you have helped, she chooses as if you had never spoken.
 pub proof fn distrusted_advice_is_ignored(mind: Mind, options: Options, advised: Habit?) {
   require every habit in options { mind.trust(habit.kind) < 0 }

@@ -33,6 +33,11 @@ pub fn reason(mind: Mind, options: Options, advised: Habit?) -> Reason {
     habit != taken
   }
 
+  // She never credits your old advice for a habit if any of it has counted against you.
+  claim if result == :your_old_advice {
+    every advice in mind.advice { advice.habit != taken or advice.verdict != :misled }
+  }
+
   // She says that she isn't listening only if you have lost her trust, and never credits you then.
   claim if result == :not_listening { advised is not none and mind.trust(taken.kind) < 0 }
   claim if result is :your_advice | :your_old_advice { mind.trust(taken.kind) >= 0 }
