@@ -104,7 +104,7 @@ test "she says when she isn't listening, and the notebook keeps what you said, n
     == "At 7 you advised The white collar. That counts against you."
 }
 
-test "she goes by old advice whose result she was spared, once she's listening again" {
+test "she doesn't credit advice that you had to rescue her from, even once she's listening again" {
   tab = open_book()
   tab.click("Advise: The sparkly party socks")
   tab.click("Produce the spare pair")
@@ -112,5 +112,6 @@ test "she goes by old advice whose result she was spared, once she's listening a
   tab.click("Advise: The dinosaur suit")
   stay_quiet_until(tab, "The Class Hike")
   expect tab.texts(css(".leaning strong")) == ["The new white jacket"]
-  expect tab.texts(css(".thinking")) == ["She remembers something that you said years ago."]
+  expect tab.texts(css(".thinking"))
+    == ["It’s nearest to hand, and she has never felt how it turns out."]
 }

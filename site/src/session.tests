@@ -1,5 +1,7 @@
+import json
 import test_tabs { BrowserTab, css, open_tab, wait }
-import ./playing { open_after, open_book, stay_quiet, stay_quiet_until }
+import ./playing { open_after, open_book, open_with, stay_quiet, stay_quiet_until }
+import ./rules/game { Move }
 
 with test_tabs
 
@@ -74,6 +76,26 @@ test "a save that can't be read opens at the cover" {
   tab.reload()
   tab.click("Take hold of the seat")
   expect tab.is_visible("Stay quiet")
+}
+
+// This was saved, in "The Winter Dance", under rules by which she put off her project at thirteen.
+// She no longer does, so the move that let her feel it isn't allowed.
+const older_moves = """
+  ["stay_quiet", "let_her_feel_it", "turn_page", "stay_quiet", "turn_page", "stay_quiet",
+  "let_her_feel_it", "turn_page", "stay_quiet", "let_her_feel_it", "turn_page", \{"advise": 0},
+  "step_in", "turn_page", "stay_quiet", "let_her_feel_it", "turn_page", "stay_quiet", "turn_page",
+  "stay_quiet", "let_her_feel_it", "turn_page", "stay_quiet", "turn_page", \{"advise": 2},
+  "let_her_feel_it", "turn_page", "stay_quiet", "turn_page", "stay_quiet", "turn_page",
+  "stay_quiet", "let_her_feel_it", "turn_page", "stay_quiet", "turn_page", "stay_quiet",
+  "let_her_feel_it", "turn_page"]
+  """
+
+test "a childhood that was saved under older rules opens, and can be played to its end" {
+  tab = open_with(json.decode<List<Move>>(older_moves))
+  expect tab.texts(css("#scene-title")) == ["The Winter Dance"]
+  stay_quiet_until(tab, "Seven in the Morning")
+  wait(3m)
+  expect tab.is_visible("Look back") and tab.count(css(".mark")) == 25
 }
 
 test "the story goes on when the browser can't save" {

@@ -94,6 +94,12 @@ pub fn Mind.asks_for_help(self, kind: Kind) -> Bool {
   @trust(kind) > 0
 }
 
+// Whether you have advised this habit before, and it has never once counted against you.
+pub fn Mind.has_standing_advice(self, habit: Habit) -> Bool {
+  @advice.any(advice => advice.habit == habit)
+    and not @advice.any(advice => advice.habit == habit and advice.verdict == :misled)
+}
+
 table weight_of_memory(felt: Outcome?) -> Int {
   some(:well)  => 6
   none         => 0
@@ -109,7 +115,7 @@ fn Mind.weight_of_advice(self, habit: Habit, advised: Habit?) -> Int {
     return if trust > 0 { 5 } else { 2 }
   }
 
-  if @advice.any(advice => advice.habit == habit) { 1 } else { 0 }
+  if @has_standing_advice(habit) { 1 } else { 0 }
 }
 
 // How strongly she is drawn to a habit, given what you have just advised.
@@ -180,6 +186,8 @@ pub proof fn she_cannot_see_ahead(
     one.felt(habit) == other.felt(stand_in)
       and (advised == habit) == (other_advised == stand_in)
       and one.advice.any(a => a.habit == habit) == other.advice.any(a => a.habit == stand_in)
+      and one.advice.any(a => a.habit == habit and a.verdict == :misled)
+        == other.advice.any(a => a.habit == stand_in and a.verdict == :misled)
       and one.trust(habit.kind) == other.trust(stand_in.kind)
   }
 

@@ -41,6 +41,12 @@ test "old advice still guides her, though less than new advice" {
   expect mind.decide(socks, :looking_proper) == 1
 }
 
+test "once advice for a habit has counted against you, no later success revives it" {
+  mind = having_heard(:dressing_for_it, [:helped, :misled, :helped])
+  expect mind.decide(socks, none) == 0
+  expect mind.decide(socks, :dressing_for_it) == 2
+}
+
 test "she asks when your advice in that kind has helped more often than it has misled" {
   expect not Mind().asks_for_help(:money)
   expect having_heard(:saving_up, [:helped, :unclear]).asks_for_help(:money)

@@ -51,7 +51,7 @@ pub fn reason(mind: Mind, options: Options, advised: Habit?) -> Reason {
     if has_soured(mind, habit) { return :steering_clear(habit) }
   }
 
-  if is_listening and mind.advice.any(advice => advice.habit == picked) { return :your_old_advice }
+  if is_listening and mind.has_standing_advice(picked) { return :your_old_advice }
   if has_soured(mind, options[0]) { :steering_clear(options[0]) } else { :nearest_to_hand }
 }
 
