@@ -1,5 +1,5 @@
 // What she makes of advice that you gave in an earlier scene.
-import test_tabs { BrowserTab, css }
+import test_tabs { BrowserTab, css, wait }
 import ./playing { advise, open_book, stay_quiet_until }
 
 with test_tabs
@@ -33,4 +33,31 @@ test "she still goes by your old advice for another habit of the same kind" {
   stay_quiet_until(tab, "Getting Home")
   expect leaning_and_why(tab)
     == ["The last train, looked up first", "She remembers something that you said years ago."]
+}
+
+test "what you said at eighteen isn't years ago at nineteen" {
+  tab = open_book()
+  stay_quiet_until(tab, "A Card for Grandma")
+  advise(tab, "Cartoons first, card later")
+  stay_quiet_until(tab, "The Sign-Up Sheets")
+  tab.click("Choose for her: Only drums, and four empty days")
+  stay_quiet_until(tab, "Three Whole Weeks")
+  tab.click("Choose for her: Plant one bean tonight")
+  stay_quiet_until(tab, "The Night Before")
+  advise(tab, "Skim the summary, and fret")
+  tab.click("Turn the page")
+  wait(64s)
+  expect tab.texts(css(".decided strong, .thinking"))
+    == ["Stay an hour, and skimp the essay", "She remembers something that you said last year."]
+}
+
+test "advice that she never took isn't said to have let her down" {
+  tab = open_book()
+  stay_quiet_until(tab, "Birthday Money")
+  advise(tab, "Twelve mystery boxes")
+  expect tab.has_text(css(".for-you"), "She was right not to listen.")
+  stay_quiet_until(tab, "A Real Drum Kit")
+  advise(tab, "Stick with the practice pad")
+  expect tab.texts(css(".thinking"))
+    == ["She has done better without your advice here before, so she isn’t listening."]
 }
