@@ -39,8 +39,8 @@ pub fn thinking(game: Game, reason: Reason) -> Text? {
   match reason {
     :went_well(habit) | :steering_clear(habit) => recollection(game, habit)
     :your_advice => "She’s willing to take your word for it."
-    :your_old_advice => "She remembers something that you said years ago."
-    :not_listening => "Your advice has let her down here before, so she isn’t listening."
+    :your_old_advice => "She remembers something that you said {when_you_said_it(game)}."
+    :not_listening => "{grievance(game)} here before, so she isn’t listening."
     :nearest_to_hand => none
   }
 }
@@ -48,6 +48,31 @@ pub fn thinking(game: Game, reason: Reason) -> Text? {
 fn recollection(game: Game, habit: Habit) -> Text? {
   memory = try game.mind.memories.get(habit)
   "She remembers being {memory.age}: “{lesson(habit)}”"
+}
+
+fn when_you_said_it(game: Game) -> Str {
+  pick = if game.stage is :wobbling(turn) | :settled(turn) { turn.pick } else { game.leaning() }
+  is_old = game.mind.advice.any(advice => {
+    advice.habit == game.scene.options[pick] and advice.age < game.scene.age - 1
+  })
+
+  if is_old { "years ago" } else { "last year" }
+}
+
+// Advice also counts against you if she passes it over and does well.
+fn grievance(game: Game) -> Str {
+  was_let_down = game.turns.any(turn => {
+    turn.scene != game.scene
+      and turn.scene.kind() == game.scene.kind()
+      and turn.role == :advised(turn.pick)
+      and turn.outcome() == :badly
+  })
+
+  if was_let_down {
+    "Your advice has let her down"
+  } else {
+    "She has done better without your advice"
+  }
 }
 
 pub fn what_she_learned(game: Game, turn: Turn) -> Text {
