@@ -119,6 +119,18 @@ test "there isn't a single control from the first scene of the chapter to its la
   expect tab.texts(css("#scene-title")) == ["She Calls"]
 }
 
+const save_failure = "Your changes couldn't be saved on this device."
+
+test "the page says that it couldn't save, and still has nothing to press" {
+  tab = open_after(:quiet, game => game.scene == :exam and game.stage != :deciding)
+  tab.set_storage_full(true)
+  tab.click("Turn the page")
+  expect tab.is_visible("There’s nothing for you to press. Watch.")
+  expect tab.screen().contains(save_failure) and tab.count(css("button")) == 0
+  wait(3m)
+  expect tab.texts(css("#scene-title")) == ["She Doesn’t Call"] and tab.is_visible("Look back")
+}
+
 test "a question that was left open doesn't bring its buttons into the chapter" {
   tab = open_after(:quiet, game => game.scene == :exam and game.stage != :deciding)
   other = open_tab("/")
