@@ -110,12 +110,13 @@ test "two tabs don't make her day go twice as fast" {
   expect tab.count(css(".diary li")) == 1
 }
 
+const any_control = "button, a, input, select, summary"
+
 test "there isn't a single control from the first scene of the chapter to its last word" {
   tab = open_after(:patient, game => game.scene == :exam and game.stage != :deciding)
-  controls = css("button, a, input, select, summary")
-  expect tab.count(controls) > 0
+  expect tab.count(css(any_control)) > 0
   tab.click("Turn the page")
-  always(() => tab.count(controls) == 0, () => wait(118s))
+  always(() => tab.count(css(any_control)) == 0, () => wait(118s))
   expect tab.texts(css("#scene-title")) == ["She Calls"]
 }
 
@@ -129,6 +130,26 @@ test "the page says that it couldn't save, and still has nothing to press" {
   expect tab.screen().contains(save_failure) and tab.count(css("button")) == 0
   wait(3m)
   expect tab.texts(css("#scene-title")) == ["She Doesn’t Call"] and tab.is_visible("Look back")
+}
+
+// The first of these moves is her choice in "The Night Before", and the last ends the story.
+test "whenever storage fills, the chapter says so from then on, and has no controls" {
+  set_time_limit(120s)
+  saves_left = each(0..2 + seconds_to_read.size)
+  tab = open_after(:patient, game => game.scene == :exam)
+  for made, press in ["Stay quiet", "Turn the page"] {
+    tab.set_storage_full(made >= saves_left)
+    tab.click(press)
+  }
+
+  for page, seconds in seconds_to_read {
+    expect tab.screen().contains(save_failure) == (2 + page > saves_left)
+    tab.set_storage_full(2 + page >= saves_left)
+    always(() => tab.count(css(any_control)) == 0, () => wait(1s * (seconds - 1)))
+    wait(1s)
+  }
+
+  expect tab.is_visible("Look back") and tab.screen().contains(save_failure)
 }
 
 test "a question that was left open doesn't bring its buttons into the chapter" {
