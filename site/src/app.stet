@@ -3,7 +3,7 @@ import widgets/dialog
 import ./session { Daughter }
 import ./views/album { Album }
 import ./views/cover { Cover }
-import ./views/last_chapter { Diary, LastPage }
+import ./views/last_chapter { Diary, LastPage, PlainNotices }
 import ./views/masthead { Masthead }
 import ./views/notebook { Notebook }
 import ./views/scene { ScenePage }
@@ -25,6 +25,7 @@ view Page() {
 view Story(daughter: Daughter) {
   <div class="coloring-{daughter.coloring.name}">
     <Masthead/>
+    if session.game.is_last_chapter() { <PlainNotices/> }
     <main>
       <div class="spread">
         <Tokens/>

@@ -104,6 +104,7 @@ test "the story goes on when the browser can't save" {
   tab.click("Take hold of the seat")
   stay_quiet_until(tab, "The Sandbox")
   expect tab.count(css(".lesson")) == 2
+  expect tab.screen().contains("couldn't be saved") and tab.is_visible("Dismiss")
 }
 
 test "you can start over when storage has filled up partway through" {

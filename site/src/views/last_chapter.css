@@ -5,6 +5,8 @@
 .options li { color: var(--hers); font: italic 1.05rem/1.25 var(--serif); text-align: center }
 .aside { margin-top: 1.5rem; color: var(--faint-ink); font-size: .85rem; text-align: center }
 
+.plain-notices p { margin-bottom: .6rem; color: var(--hers); font-size: .92rem; font-weight: 600; text-align: center }
+
 .diary { margin-top: 1.5rem }
 .diary h2 { margin-bottom: .6rem; font-size: 1.25rem; font-style: italic }
 .diary ol { display: grid; grid-template-columns: repeat(auto-fill, minmax(max(12.5rem, 18%), 1fr)); gap: .75rem }

@@ -1,4 +1,5 @@
 // The last chapter, which has no buttons. The clock turns its pages.
+import notices { Notice, Notices }
 import tab
 import ../art/evening { Evening }
 import ../rules/ending { contact, last_day }
@@ -32,6 +33,16 @@ pub view Timekeeper() {
     key={(session.shown, tab.visible)}
     style.animation-duration="{@time.ms()}ms"
   ></div>
+}
+
+// Stet's own notices, such as that a save has failed, come with a button. These are just the words.
+pub view PlainNotices() {
+  <Notices class="plain-notices" show={PlainNotice}/>
+  <Notices status class="plain-notices" show={PlainNotice}/>
+}
+
+view PlainNotice(notice: Notice) {
+  <p>{notice.text}</p>
 }
 
 // What stands where the menu used to be.
