@@ -115,3 +115,11 @@ test "she doesn't credit advice that you had to rescue her from, even once she's
   expect tab.texts(css(".thinking"))
     == ["It’s nearest to hand, and she has never felt how it turns out."]
 }
+
+test "an advance for the skates costs her six Saturdays, and there's no jar" {
+  tab = open_book()
+  stay_quiet_until(tab, "The Yellow Skates")
+  tab.click("Choose for her: Get an advance, and skate today")
+  expect tab.has_text(css(".result"), "six Saturdays with no allowance")
+  expect not tab.has_text(css(".result"), "jar")
+}
