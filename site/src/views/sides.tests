@@ -1,5 +1,6 @@
 import test_tabs { BrowserTab, css, wait }
 import ../playing { open_after, open_book, stay_quiet_until }
+import ../rules/habits { Kind }
 
 with test_tabs
 
@@ -51,6 +52,28 @@ test "she takes a kind that you hold on to, and says so once" {
   expect tab.count(css(".options .choose")) == 0
   stay_quiet_until(tab, "The Yellow Skates")
   expect tab.count(css(".news p")) == 0
+}
+
+// What she says when she's handed each kind, and when she takes it.
+table lines(kind: Kind) -> (Str, Str) {
+  :clothes => ("Anything in the whole drawer?", "I can dress MYSELF.")
+  :friends => ("Anyone I like?", "You don’t get to pick my friends.")
+  :routes  => ("I get to go in front?", "You don’t have to come with me.")
+  :money   => ("To keep? For whatever?", "It’s my money.")
+  :time    => ("So when is bedtime? Oh. I say?", "I know what time it is.")
+}
+
+test "what she says when you hand a kind over fits the kind, and that it's a gift" {
+  kind = Kind.all[each(0..Kind.all.size)]
+  tab = open_book()
+  hand_over(tab, kind.name)
+  expect tab.texts(css(".news p")) == ["{lines(kind).0} You have handed over {kind.name}."]
+}
+
+test "what she says when she takes a kind fits the kind, and that she's taking it" {
+  kind = Kind.all[each(0..Kind.all.size)]
+  tab = open_after(:quiet, game => game.scene.age == kind.due_age)
+  expect tab.texts(css(".news p")) == ["{lines(kind).1} She has taken over {kind.name}."]
 }
 
 test "she asks where your advice helped, and won't listen where it let her down" {
