@@ -11,26 +11,39 @@ In each scene you can **choose for her**, **advise her** or **stay quiet**. If h
 
 It's written in Stet, whose pages are experimental. It has only been tried in Chromium.
 
-## Questions for the owner
-
-The spec doesn't settle these, so each is as it was first built. They spoil the game a little. A save is a list of moves that's replayed by the current rules, so changing 1 or 2 would also change childhoods that are under way.
-
-1. **Should she go back to advice that let her down?** Advise cartoons at five and step in, win back her ear with the drums at nine, and at thirteen she leans to putting off her project, because you once said so. Had you stayed quiet at five, she wouldn't. The alternative is that advice which counted against you stops drawing her.
-2. **Should advice count when you've spared her its result?** It does now, for you or against you, so a result that she "never felt" can still decide whether she listens, asks and calls. The alternative is that it proves nothing, which would let you give bad advice at no cost as long as you step in.
-3. **Should later scenes follow from earlier picks?** Their words are fixed, so "Theo from the sandbox", Amara and the band turn up even if she never met or kept them. The alternative is a second wording for those scenes.
-4. **Is it enough that no kind returns while the save is intact?** Deleting moves from it by hand rewinds the story, and so does a reload after storage has filled up. In that case the page says that it couldn't save, in a notice whose Dismiss button shows even in the last chapter. Preventing either rewind would take a server.
-
 ## How she works
 
 This spoils the game a little.
 
 - Every option is a case of a *habit*, such as taking a shortcut, and a habit always turns out the same way. That's how the socks at three bear on the hike at eleven.
 - She takes the option that her memories and your advice favor most. In a tie she takes the first one, which is nearest to hand. Nothing is random.
-- Advice that she follows counts for you if it goes well, and against you if it goes badly. Advice that she passes over counts for you if her own pick goes badly, and against you if it goes well. Stepping in doesn't change that, and a so-so result counts for nothing. Each kind has its own tally. Above zero she asks you, and below zero she stops listening.
+- Advice that she follows counts for you if it goes well, and against you if it goes badly. Advice that she passes over counts for you if her own pick goes badly, and against you if it goes well. Stepping in doesn't change that, since she saw where it was heading, and a so-so result counts for nothing. Each kind has its own tally. Above zero she asks you, and below zero she stops listening.
+- Your past advice for a habit draws her a little, until any advice for that habit counts against you. After that it never draws her again, and she never gives it as her reason. Advice in the scene at hand has its full weight, even for that habit.
 - She takes the five kinds at 9, 11, 13, 15 and 17. Each time that you choose for her, she wants that kind two years sooner.
 - She calls home if she would ask you about three kinds or more, and writes if about one or two. What she says depends on her day, which is a hard one if two things or more went badly.
 
-Tabs share one childhood. If another tab has changed it, an open question is withdrawn, and a press on a page that's out of date only brings that page up to date. The last chapter waits while its tab is hidden, and gives you the page's whole time again when you come back.
+Tabs share one childhood. If another tab has changed it, an open question is withdrawn, and a press on a page that's out of date only brings that page up to date. The last chapter waits while its tab is hidden, and gives you the page's whole time again when you come back. If the browser can't save, the page says so and the story goes on. In the last chapter that notice has no button.
+
+## What the story recalls
+
+The story never says that something happened earlier in this childhood unless it did. Words and pictures recall a pick only if it was made, by either of you.
+
+| The pick | What recalls it | Otherwise |
+|-|-|-|
+| Meeting the snail, at 4 | "Theo from the sandbox" | Theo shares her desk |
+| Drums at 9, alone or with every club | Beans that may like drumming, and a drum poster at 14 | Opera, and a bicycle |
+| Asking about the octopuses, at 10 | "Amara of the octopuses", her cereal, and the octopus that she's sent | Amara has the next locker, and is sent a cat |
+| Earning the drum kit, at 15 | The kit on her wall at 18, and the band at 19 | A bicycle, and laundry |
+| Helping with the rice, at 19 | "how long does rice keep" | Soup |
+
+Her thoughts keep to this too. She says "years ago" only of advice that's at least two years old, and that your advice has let her down only if she took some and it went badly.
+
+To recall another pick, add it to rules/past.stet, write the second wording, and list it in keepsakes.tests.
+
+## Limits
+
+- A save that's cut by hand, or reloaded after storage has filled, rewinds the story, so a kind can come back to you. Preventing that would take a server.
+- A save is a list of moves that's replayed by the current rules. One from older rules opens and can be played to its end, but may replay differently, since a move that's no longer allowed is skipped.
 
 ## What's proved
 
@@ -39,14 +52,15 @@ These hold for every sequence of moves. The claims are in site/src/rules. They s
 - **Each kind belongs to one of you at a time, and none returns.** A kind crosses just when you hand it over, or when a scene opens at the age that she wants it or later. Each choice that you make for her takes two years off that age, and nothing else moves it. Once a kind is hers, you can't choose for her in it or step in.
 - **You can do all that the story offers.** Until the last chapter you can advise her or stay quiet in every decision, whoever holds it, and choose in any that's yours. You can step in just when her own pick is going badly in a kind that's yours, and hand a kind over at any other time.
 - **She gains judgment only where she has felt the result.** She remembers just the habits that she picked herself and wasn't rescued from, as they really turned out and with the age that she was, and forgets none.
-- **Her choices draw only on her own experiences and the advice that she has heard.** Swap the options for any others of which she has felt and heard the same, keep your tally the same, and she picks the one in the same place, so she can't be going by how they will turn out. The tally does include results that you rescued her from (question 2). The advice that she remembers is just the advice that you gave.
+- **Her choices draw only on her own experiences and the advice that she has heard.** Swap the options for any others of which she has felt and heard the same, keep your tally the same and which of them have counted against you, and she picks the one in the same place, so she can't be going by how they will turn out. What counts for or against you does include results that you rescued her from. The advice that she remembers is just the advice that you gave.
   - She never repeats a mistake that she has felt, and if she has felt any of the options go well, she takes one of those whatever you say.
   - Short of that, she takes your advice on something untried unless your tally is below zero. Then she chooses as if you had never spoken.
+  - Advice that has counted against you never draws her back to its habit. She takes that habit only if you advise it afresh, or if she would have had you never spoken, and she never gives your old advice for it as her reason. While she's listening, advice in the scene at hand and old advice for other habits still draw her.
   - If you stay quiet, she does what she was leaning toward. Her stated reason never cites a memory or advice that she doesn't have.
 - **She asks for help according to how your advice turned out.** Each piece of advice counts for you, against you or for nothing exactly as described above, so advising the best option never counts against you, and advising the worst never counts for you. Until the last chapter, she asks before a decision exactly when your tally in that kind is above zero, whoever holds it.
 - **Her ending follows from that.** She calls exactly when she would ask about three kinds or more, and writes when it's one or two. Her day is hard exactly when two or more of its choices went badly.
 - **Every game ends.** Until the end some move is always allowed, each move brings the end nearer, and no scene is skipped. In the last chapter the rules accept only the clock's move, and before it they never do.
-- **Any list of moves can be replayed,** even one that was edited by hand, without a panic. Adding moves to it never takes back a kind or a lesson. Deleting moves from a save by hand does rewind the story.
+- **Any list of moves can be replayed,** even one that was edited by hand, without a panic. Adding moves to it never takes back a kind or a lesson.
 - Every scene has an option that goes well, one that's so-so and one that goes badly.
 
 The claims take the tables in habits.stet and plot.stet as given: the five ages, the scenes, and how each habit turns out.
@@ -61,20 +75,22 @@ The compiler also checks, by two lines in package.stet, that game.stet is the on
 
 ## What's only tested
 
-- All that the page shows: the shrinking menu, the sliding cards, her questions and thoughts, the notebook, the chart and its figures, and that the last chapter draws no controls. Twelve random childhoods are played on the page beside a plain model of the rules.
+- All that the page shows: the shrinking menu, the sliding cards, her questions and thoughts, the notebook, the chart and its figures, and that the last chapter draws no controls, even when saving fails. Twelve random childhoods are played on the page beside a plain model of the rules.
 - That the last chapter's clock makes its moves and waits for you, and that all six endings can be reached.
-- The five ages, and how she weighs a so-so memory or old advice.
-- That each option's label and each lesson belong to the right habit, and that each scene has its own picture, with its options in the order of their words. The test knows each option's drawing by one shape in it.
+- The five ages, and how she weighs a so-so memory.
+- That the story and her thoughts recall only what happened, in 300 random childhoods. The tests look for a list of words and shapes, so a new reference to an earlier pick is caught only if it uses one of those.
+- That each option's label and each lesson belong to the right habit, each result to its own option or rescue, and each thing that she says as a kind crosses to that kind and the way that it crossed.
+- That each scene has its own picture, with its options in the order of their words. The test knows each option's drawing by one shape in it.
 - That the page fits a phone, and opens each scene at its top.
-- Saving: reloads, two tabs, a tab that has missed a save, double clicks, and storage that's full, damaged or edited.
+- Saving: reloads, two tabs, a tab that has missed a save, double clicks, a save from older rules, and storage that's full, damaged or edited.
 
-Nothing checks how the illustrations look, or that the rest of the prose suits its scene, such as an option's result or what she says as a kind crosses. Those were checked by eye.
+Nothing checks how the illustrations look, or that the rest of the prose suits its scene, such as its opening lines or her question. Those were checked by eye.
 
 ## The code
 
 | In site/src | What it has |
 |-|-|
-| rules/ | Her mind, who holds what, the plot and the moves, with no vars or views |
+| rules/ | Her mind, who holds what, the plot, the moves and the picks that are recalled, with no vars or views |
 | story/ | The words |
 | art/ | The pictures, all SVG. Their colors are in site/paints.css |
 | views/ | The parts of the page |
