@@ -2,7 +2,7 @@
 
 A picture book about raising a daughter, in which the choices run out. It has 25 illustrated scenes, from her socks at three to a day on her own at nineteen, and takes about a quarter of an hour.
 
-In each scene you can **choose for her**, **advise her** or **stay quiet**. If her own choice goes badly while that kind of decision is still yours, you can step in or let her feel it. The five kinds (clothes, friends, routes, money and time) slide from your side of the page to hers, when you hand them over or when she takes them. The last chapter has no buttons. You watch her day, and she decides whether to call home. There are six endings, and afterward a chart of the whole childhood. Your place is kept in the browser.
+In each scene you can **choose for her**, **advise her** or **stay quiet**. If her own choice goes badly while that kind of decision is still yours, you can step in or let her feel it. The five kinds (clothes, friends, routes, money and time) slide from your side of the page to hers, when you hand them over or when she takes them. If you hand one over in time, you can send a **warning** with it. The last chapter has no buttons. You watch her day, and she decides whether to call home. There are six endings, and afterward a chart of the whole childhood. Your place is kept in the browser.
 
     stet run --watch    # serves it at http://127.0.0.1:8080
     stet prove          # proves the claims
@@ -21,6 +21,22 @@ This spoils the game a little.
 - Your past advice for a habit draws her a little, until any advice for that habit counts against you. After that it never draws her again, and she never gives it as her reason. Advice in the scene at hand has its full weight, even for that habit.
 - She takes the five kinds at 9, 11, 13, 15 and 17. Each time that you choose for her, she wants that kind two years sooner.
 - She calls home if she would ask you about three kinds or more, and writes if about one or two. What she says depends on her day, which is a hard one if two things or more went badly.
+
+### Warnings
+
+- As you hand a kind over you can give her one warning, or none, or back out. It can be against any habit of that kind that a scene has offered so far, this one included. It's never changed, and if she takes the kind first, the chance is gone.
+- The list is in the order that the story offered the habits. It marks those that she has felt, and says nothing of how any turns out.
+- From then on she leaves that habit's option out, and picks between the other two as usual. The warning has no effect if she has felt that habit's result, if you advise that habit in the scene at hand, if your tally in that kind is below zero, or once it has counted against you, which is when she *drops* it.
+- It *turns* her when, with all else the same, she'd have picked that option without it. Only then is it her reason. It may turn her to a habit where your advice once failed.
+- Each turn counts in that kind's tally, on her last day too: for you if what she does instead goes well, against you if badly, and for nothing if so-so. Advice in the same scene is judged separately.
+- A warning is never a lesson, and never advice for its habit.
+- It's on her card, in the notebook and on the chart.
+
+### The ending
+
+Each ending tells of one pick of her last day: the first that a warning turned, or else her first mishap if the day was hard, or else her best pick, the earliest among equals. She tells it herself if she calls or writes, and otherwise the book does.
+
+### Tabs and saving
 
 Tabs share one childhood. If another tab has changed it, an open question is withdrawn, and a press on a page that's out of date only brings that page up to date. The last chapter waits while its tab is hidden, and gives you the page's whole time again when you come back. If the browser can't save, the page says so and the story goes on. In the last chapter that notice has no button.
 
