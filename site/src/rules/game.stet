@@ -14,10 +14,19 @@ pub type Move =
   | step_in
   | let_her_feel_it
   | hand_over(Kind)
+  | hand_over_with_warning(Habit)  // This hands over the habit's kind.
   | turn_page
   | time_passes  // The clock makes this move, and only in the last chapter.
 
 pub Move is Json
+
+spec fn kind_handed_over(move: Move) -> Kind? {
+  match move {
+    :hand_over(kind) => kind
+    :hand_over_with_warning(habit) => habit.kind
+    else => none
+  }
+}
 
 pub type Role = chose | advised(Pick) | stayed_quiet
 
@@ -102,10 +111,20 @@ pub type Game {
       @turns.any(t => t.scene.options[t.pick] == habit and t.role != :chose and not t.was_rescued)
     @mind.felt(habit) == if has_lived_it { some(outcome_of(habit)) } else { none }
   }
+  // Only a kind that you handed over has a warning, and it's against something that she had seen.
+  claim every kind: Kind {
+    if @mind.warning(kind) is some(habit) {
+      habit.kind == kind
+        and @custody.handover(kind) is some(handover)
+        and handover.passing == :handed
+        and handover.scene.has_offered(habit)
+    }
+  }
 
 pub fn Game.new() -> Game {
   claim result.scene == :socks and result.stage == :deciding and result.turns.is_empty()
   claim result.mind.memories.size == 0 and result.mind.advice.is_empty()
+  claim result.mind.warnings.size == 0
   claim every kind: Kind {
     not result.custody.is_hers(kind) and result.custody.wanted_at(kind) == kind.due_age
   }
@@ -154,6 +173,13 @@ pub fn Game.allows(self, move: Move) -> Bool {
     result == (not @custody.is_hers(kind) and @stage is not :wobbling(_))
   }
 
+  claim if move is :hand_over_with_warning(habit) {
+    result
+      == (not @custody.is_hers(habit.kind)
+        and @stage is not :wobbling(_)
+        and any scene: Scene { Int(scene) <= Int(@scene) and scene.options.has(habit) })
+  }
+
   claim if move == :turn_page { result == (is_at_home and @stage is :settled(_)) }
   claim if move == :time_passes { result == (not is_at_home and @stage != :over) }
 
@@ -162,10 +188,15 @@ pub fn Game.allows(self, move: Move) -> Bool {
     :choose(_) => @stage == :deciding and not @is_hers()
     :advise(_) | :stay_quiet => @stage == :deciding
     :step_in | :let_her_feel_it => @stage is :wobbling(_)
-    :hand_over(kind) => @stage is not :wobbling(_) and not @custody.is_hers(kind)
+    :hand_over(kind) => @can_hand_over(kind)
+    :hand_over_with_warning(habit) => @can_hand_over(habit.kind) and @scene.has_offered(habit)
     :turn_page => @stage is :settled(_)
     :time_passes => false
   }
+}
+
+fn Game.can_hand_over(self, kind: Kind) -> Bool {
+  @stage is not :wobbling(_) and not @custody.is_hers(kind)
 }
 
 pub proof fn is_never_stuck(game: Game) {
@@ -220,7 +251,7 @@ pub fn Game.play(edit self, move: Move) -> Bool {
     @scene == old @scene
   }
 
-  claim if move is :hand_over(_) { @stage == old @stage }
+  claim if kind_handed_over(move) is not none { @stage == old @stage }
 
   // Nothing that she has claimed ever comes back.
   claim every kind: Kind {
@@ -231,7 +262,7 @@ pub fn Game.play(edit self, move: Move) -> Bool {
   claim every kind: Kind {
     if old @custody.is_hers(kind) {
       @custody.is_hers(kind)
-    } else if result and move == :hand_over(kind) {
+    } else if result and kind_handed_over(move) == kind {
       @custody.handover(kind) == some(Handover { passing: :handed, scene: @scene })
     } else if @scene != old @scene and @scene.age >= old @custody.wanted_at(kind) {
       @custody.handover(kind) == some(Handover { passing: :taken, scene: @scene })
@@ -239,6 +270,18 @@ pub fn Game.play(edit self, move: Move) -> Bool {
       not @custody.is_hers(kind)
     }
   }
+
+  // A kind gets its warning just as you hand it over with one, and that's never changed.
+  claim every kind: Kind {
+    if result and move is :hand_over_with_warning(habit) and habit.kind == kind {
+      old @mind.warning(kind) is none and @mind.warning(kind) == habit
+    } else {
+      @mind.warning(kind) == old @mind.warning(kind)
+    }
+  }
+
+  // Letting go teaches her nothing, with a warning or without.
+  claim if kind_handed_over(move) is not none { identical(@mind.memories, old @mind.memories) }
 
   // Choosing for her makes her want that kind two years sooner, and nothing else moves that age.
   claim every kind: Kind {
@@ -292,7 +335,7 @@ pub fn Game.play(edit self, move: Move) -> Bool {
 
   // A decision is recorded with the part that you really played. It stays open just when it was her
   // own, is going badly, and is of a kind that's still yours.
-  claim if result and old @stage == :deciding and move is not :hand_over(_) {
+  claim if result and old @stage == :deciding and kind_handed_over(move) is none {
     @stage is :wobbling(turn) | :settled(turn)
       and not turn.was_rescued
       and turn.role == match move {
@@ -350,6 +393,7 @@ pub fn Game.play(edit self, move: Move) -> Bool {
     :step_in => @end_wobble(true)
     :let_her_feel_it => @end_wobble(false)
     :hand_over(kind) => @custody.hand_over(kind, @scene)
+    :hand_over_with_warning(habit) => @hand_over_with_warning(habit)
     :turn_page => @open_next_scene()
     :time_passes => @pass_time()
   }
@@ -374,6 +418,11 @@ fn Game.leave_to_her(edit self, advised: Pick?) {
 
   if turn.advice() is some(advice) { @mind.hear(advice) }
   if turn.outcome() == :badly and not @is_hers() { @stage = :wobbling(turn) } else { @settle(turn) }
+}
+
+fn Game.hand_over_with_warning(edit self, habit: Habit) {
+  @custody.hand_over(habit.kind, @scene)
+  @mind.hear_warning(habit)
 }
 
 fn Game.end_wobble(edit self, was_rescued: Bool) {
@@ -413,7 +462,8 @@ fn Game.pass_time(edit self) {
 pub fn replay(moves: [Move]) -> Game {
   claim identical(result, after_all(moves))
 
-  // Whatever is added to a save, she keeps each kind that she had and each lesson that she knew.
+  // Whatever is added to a save, she keeps each lesson that she knew, and each kind that she had
+  // with its warning or its lack of one.
   claim every count in 0..=moves.size { keeps_what_she_had(after_all(moves[..count]), result) }
 
   // The page replays its save each time that it opens, so a panic would shut the book for good.
@@ -447,6 +497,7 @@ spec fn keeps_what_she_had(earlier: Game, later: Game) -> Bool {
   keeps_kinds = every kind: Kind {
     if earlier.custody.is_hers(kind) {
       later.custody.handover(kind) == earlier.custody.handover(kind)
+        and later.mind.warning(kind) == earlier.mind.warning(kind)
     }
   }
 

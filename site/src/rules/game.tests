@@ -29,6 +29,17 @@ test "once a kind is hers you can't choose in it, or rescue her" {
   expect game.mind.felt(:ignoring_weather) == :badly
 }
 
+test "a warning goes with its kind as you hand it over, and at no other time" {
+  var warned = replay([:hand_over_with_warning(:looking_proper)])
+  expect warned.custody.handover(:clothes) == Handover { passing: :handed, scene: :socks }
+  expect not warned.play(:hand_over_with_warning(:ignoring_weather))
+  expect warned.mind.warning(:clothes) == :looking_proper
+
+  expect not replay([:hand_over(:clothes)]).allows(:hand_over_with_warning(:looking_proper))
+  expect not replay([:stay_quiet]).allows(:hand_over_with_warning(:looking_proper))
+  expect not Game().allows(:hand_over_with_warning(:own_style))
+}
+
 test "the socks at three decide the hike at eleven" {
   expect replay(Parent.quiet.moves_until(game => game.scene == :hike)).leaning() == 1
   expect replay(Parent.rescuer.moves_until(game => game.scene == :hike)).leaning() == 0

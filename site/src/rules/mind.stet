@@ -22,10 +22,11 @@ pub table verdict(was_followed: Bool, outcome: Outcome) -> Verdict {
 pub type Mind {
   pub readonly memories: Map<Habit, Memory> = Map(),
   pub readonly advice: List<Advice> = [],
+  pub readonly warnings: Map<Kind, Habit> = Map(),
 }
 
 pub fn Mind.new() -> Mind {
-  claim result.memories.size == 0 and result.advice.is_empty()
+  claim result.memories.size == 0 and result.advice.is_empty() and result.warnings.size == 0
 
   Mind {}
 }
@@ -37,17 +38,31 @@ pub fn Mind.feel(edit self, habit: Habit, memory: Memory) {
     other == habit or @memories.get(other) == (old @memories).get(other)
   }
 
-  claim @advice == old @advice
+  claim identical(self, Mind { ..old self, memories: @memories })
 
   if not @memories.has(habit) { @memories[habit] = memory }
 }
 
 pub fn Mind.hear(edit self, advice: Advice) {
   claim @advice == old @advice + [advice]
-  claim identical(@memories, old @memories)
+  claim identical(self, Mind { ..old self, advice: @advice })
 
   @advice.push(advice)
 }
+
+pub fn Mind.hear_warning(edit self, habit: Habit) {
+  require @warning(habit.kind) is none
+  claim every kind: Kind {
+    @warning(kind) == if kind == habit.kind { some(habit) } else { old @warning(kind) }
+  }
+
+  claim identical(self, Mind { ..old self, warnings: @warnings })
+
+  @warnings[habit.kind] = habit
+}
+
+// The habit of this kind that you have warned her against.
+pub fn Mind.warning(self, kind: Kind) -> Habit? { @warnings.get(kind) }
 
 pub fn Mind.felt(self, habit: Habit) -> Outcome? {
   claim if @memories.get(habit) is some(memory) { result == memory.outcome } else { result is none }

@@ -52,6 +52,11 @@ pub fn Scene.next(self) -> Scene? {
   Scene.all.get(Int(self) + 1)
 }
 
+// Whether this scene or an earlier one has the habit among its options.
+pub fn Scene.has_offered(self, habit: Habit) -> Bool {
+  Scene.all.any(scene => Int(scene) <= Int(self) and scene.options.has(habit))
+}
+
 // A habit always turns out the same way, so what she learns from it is true.
 pub table outcome_of(habit: Habit) -> Outcome {
   :ignoring_weather or :copying_others                               => :badly
