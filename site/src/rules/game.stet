@@ -232,6 +232,21 @@ pub proof fn never_repeats_a_mistake(game: Game, advised: Habit?) {
   claim game.mind.felt(game.scene.options[pick]) != :badly
 }
 
+// She leaves out the option that you warned her against, unless one of these stands in the way.
+pub proof fn a_warning_rules_its_habit_out(game: Game, advised: Habit?) {
+  spec mind = game.mind
+  spec kind = game.scene.kind()
+  spec pick = mind.decide(game.scene.options, advised)
+  claim if mind.warning(kind) is some(habit)
+      and mind.felt(habit) is none
+      and advised != habit
+      and mind.trust(kind) >= 0 {
+    game.scene.options[pick] != habit
+  } else {
+    pick == mind.favorite(game.scene.options, advised)
+  }
+}
+
 // Returns false, and changes nothing, if the move isn't allowed now.
 pub fn Game.play(edit self, move: Move) -> Bool {
   claim result == old @allows(move)

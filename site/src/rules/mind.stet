@@ -119,7 +119,7 @@ table weight_of_memory(felt: Outcome?) -> Int {
   some(:well)  => 6
   none         => 0
   some(:so_so) => -3
-  some(:badly) => -9
+  some(:badly) => -11
 }
 
 // Even at its strongest, your word weighs less than a result that she has felt go well or badly.
@@ -138,14 +138,54 @@ pub fn Mind.pull(self, habit: Habit, advised: Habit?) -> Int {
   weight_of_memory(@felt(habit)) + @weight_of_advice(habit, advised)
 }
 
-// She takes the option that pulls hardest. In a tie she takes the first, which is nearest to hand.
-pub fn Mind.decide(self, options: Options, advised: Habit?) -> Pick {
+// Whether a warning of yours keeps her from this habit, given what you have just advised.
+pub fn Mind.heeds(self, habit: Habit, advised: Habit?) -> Bool {
+  @warning(habit.kind) == habit
+    and @felt(habit) is none
+    and advised != habit
+    and @trust(habit.kind) >= 0
+}
+
+// This puts a habit behind everything but a mistake that she has felt, which no warning outweighs.
+// No scene has two of those, so she leaves the habit out.
+const pull_of_a_warned_habit = -5
+
+fn Mind.pull_once_warned(self, habit: Habit, advised: Habit?) -> Int {
+  if @heeds(habit, advised) { pull_of_a_warned_habit } else { @pull(habit, advised) }
+}
+
+// In a tie she takes the first, which is nearest to hand.
+fn strongest(first: Int, second: Int, third: Int) -> Pick {
+  if first >= second and first >= third { 0 } else if second >= third { 1 } else { 2 }
+}
+
+// What she would pick without your warning, with all else the same.
+pub fn Mind.favorite(self, options: Options, advised: Habit?) -> Pick {
   claim every other in 0..3 {
     @pull(options[other], advised) <= @pull(options[result], advised)
   }
 
   claim every earlier in 0..result {
     @pull(options[earlier], advised) < @pull(options[result], advised)
+  }
+
+  strongest(@pull(options[0], advised), @pull(options[1], advised), @pull(options[2], advised))
+}
+
+// She takes the option that pulls hardest, of those that no warning keeps her from.
+pub fn Mind.decide(self, options: Options, advised: Habit?) -> Pick {
+  claim every other in 0..3 {
+    @heeds(options[other], advised)
+      or @pull(options[other], advised) <= @pull(options[result], advised)
+  }
+
+  claim every earlier in 0..result {
+    @heeds(options[earlier], advised)
+      or @pull(options[earlier], advised) < @pull(options[result], advised)
+  }
+
+  claim if @heeds(options[result], advised) {
+    every habit in options { @heeds(habit, advised) or @felt(habit) == :badly }
   }
 
   // Whatever you say, she doesn't repeat a mistake that she has felt while there's another way.
@@ -165,14 +205,23 @@ pub fn Mind.decide(self, options: Options, advised: Habit?) -> Pick {
     options[result] == habit
   }
 
-  first = @pull(options[0], advised)
-  second = @pull(options[1], advised)
-  third = @pull(options[2], advised)
-  if first >= second and first >= third { 0 } else if second >= third { 1 } else { 2 }
+  strongest(
+    @pull_once_warned(options[0], advised),
+    @pull_once_warned(options[1], advised),
+    @pull_once_warned(options[2], advised),
+  )
 }
 
-// Two daughters who have felt the same about these options and heard the same advice choose alike,
-// whatever else has happened to them.
+// The habit that your warning turns her from, if she would have picked it otherwise.
+pub fn Mind.turned_from(self, options: Options, advised: Habit?) -> Habit? {
+  claim if result is some(habit) { @heeds(habit, advised) }
+
+  favorite = @favorite(options, advised)
+  if @decide(options, advised) == favorite { none } else { options[favorite] }
+}
+
+// Two daughters who have felt the same about these options and heard the same from you choose
+// alike, whatever else has happened to them.
 pub proof fn only_experience_and_advice_count(
   one: Mind,
   other: Mind,
@@ -181,6 +230,7 @@ pub proof fn only_experience_and_advice_count(
 ) {
   require every habit in options { one.felt(habit) == other.felt(habit) }
   require one.advice == other.advice
+  require every kind: Kind { one.warning(kind) == other.warning(kind) }
   claim one.decide(options, advised) == other.decide(options, advised)
 }
 
@@ -203,6 +253,7 @@ pub proof fn she_cannot_see_ahead(
       and one.advice.any(a => a.habit == habit) == other.advice.any(a => a.habit == stand_in)
       and one.advice.any(a => a.habit == habit and a.verdict == :misled)
         == other.advice.any(a => a.habit == stand_in and a.verdict == :misled)
+      and (one.warning(habit.kind) == habit) == (other.warning(stand_in.kind) == stand_in)
       and one.trust(habit.kind) == other.trust(stand_in.kind)
   }
 
@@ -210,12 +261,20 @@ pub proof fn she_cannot_see_ahead(
 }
 
 // Once advice for a habit has counted against you, she takes that habit only if you advise it
-// afresh, or if she would have anyway had you never spoken.
+// afresh, or if she would have anyway had you never spoken. If a warning turns her, that's of the
+// options that it leaves.
 pub proof fn failed_advice_never_draws_her_back(mind: Mind, options: Options, advised: Habit?) {
   spec pick = mind.decide(options, advised)
   spec has_let_her_down = mind.advice.any(a => a.habit == options[pick] and a.verdict == :misled)
+  spec untold = Mind { memories: mind.memories }
   claim if has_let_her_down and advised != options[pick] {
-    pick == Mind { memories: mind.memories }.decide(options, none)
+    if mind.turned_from(options, advised) is none {
+      pick == untold.decide(options, none)
+    } else {
+      every habit in options {
+        mind.heeds(habit, advised) or untold.pull(habit, none) <= untold.pull(options[pick], none)
+      }
+    }
   }
 }
 

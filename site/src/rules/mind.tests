@@ -62,3 +62,36 @@ test "feeling a result twice is one lesson, which dates from the first time" {
   expect mind.judgment(:routes) == [:exploring] and mind.judgment(:money).is_empty()
   expect mind.memories.get(:exploring)?.age == 4
 }
+
+fn warned(take mind: Mind, habit: Habit) -> Mind {
+  mind.hear_warning(habit)
+  mind
+}
+
+test "she leaves out what you warned her against, and picks between the others as usual" {
+  var mind = warned(Mind(), :ignoring_weather)
+  expect mind.decide(socks, none) == 1 and mind.turned_from(socks, none) == :ignoring_weather
+  mind.feel(:looking_proper, Memory { outcome: :so_so, age: 3 })
+  expect mind.decide(socks, none) == 2
+  expect not mind.has_standing_advice(:ignoring_weather) and mind.felt(:ignoring_weather) is none
+}
+
+test "a warning doesn't turn her from what she wouldn't have picked" {
+  expect warned(Mind(), :looking_proper).turned_from(socks, none) is none
+  expect warned(Mind(), :ignoring_weather).turned_from(socks, :dressing_for_it) is none
+}
+
+test "a warning gives way to what she has felt, to advice for that habit, and to lost trust" {
+  var glad = warned(Mind(), :dressing_for_it)
+  glad.feel(:dressing_for_it, Memory { outcome: :well, age: 3 })
+  expect glad.decide(socks, none) == 2
+  expect warned(Mind(), :ignoring_weather).decide(socks, :ignoring_weather) == 0
+  expect warned(having_heard(:own_style, [:misled]), :ignoring_weather).decide(socks, none) == 0
+}
+
+test "a warning outweighs your old advice, and may turn her to where your advice once failed" {
+  advised_once = having_heard(:dressing_for_it, [:unclear])
+  expect warned(advised_once, :dressing_for_it).decide(socks, none) == 0
+  let_down = having_heard(:looking_proper, [:misled, :helped])
+  expect warned(let_down, :ignoring_weather).decide(socks, none) == 1
+}

@@ -6,6 +6,7 @@ pub type Reason =
   | went_well(Habit)
   | your_advice
   | your_old_advice
+  | your_warning(Habit)
   | steering_clear(Habit)
   | nearest_to_hand
   | not_listening
@@ -38,10 +39,21 @@ pub fn reason(mind: Mind, options: Options, advised: Habit?) -> Reason {
     every advice in mind.advice { advice.habit != taken or advice.verdict != :misled }
   }
 
+  // A warning is her reason just when she'd have picked otherwise without it, and it's one that you
+  // gave, against what she'd have picked.
+  spec favorite = mind.favorite(options, advised)
+  claim (result is :your_warning(_)) == (mind.decide(options, advised) != favorite)
+  claim if result is :your_warning(habit) {
+    habit == options[favorite] and habit != taken and mind.warning(habit.kind) == habit
+  }
+
   // She says that she isn't listening only if you have lost her trust, and never credits you then.
   claim if result == :not_listening { advised is not none and mind.trust(taken.kind) < 0 }
-  claim if result is :your_advice | :your_old_advice { mind.trust(taken.kind) >= 0 }
+  claim if result is :your_advice | :your_old_advice | :your_warning(_) {
+    mind.trust(taken.kind) >= 0
+  }
 
+  if mind.turned_from(options, advised) is some(habit) { return :your_warning(habit) }
   picked = options[mind.decide(options, advised)]
   is_listening = mind.trust(picked.kind) >= 0
   if mind.felt(picked) == :well { return :went_well(picked) }

@@ -20,3 +20,15 @@ test "her reason follows what she has felt and heard" {
   mind.feel(:dressing_for_it, Memory { outcome: :well, age: 8 })
   expect reason(mind, socks, :looking_proper) == :went_well(:dressing_for_it)
 }
+
+test "a warning is her reason only when it turns her" {
+  var mind = Mind()
+  mind.hear_warning(:ignoring_weather)
+  expect reason(mind, socks, none) == :your_warning(:ignoring_weather)
+  expect reason(mind, socks, :looking_proper) == :your_advice
+  expect reason(mind, socks, :ignoring_weather) == :your_advice
+
+  // Your advice alone wouldn't have got her back into something dull.
+  mind.feel(:looking_proper, Memory { outcome: :so_so, age: 3 })
+  expect reason(mind, socks, :looking_proper) == :your_warning(:ignoring_weather)
+}

@@ -6,6 +6,7 @@ import ../rules/mind { Verdict }
 import ../rules/past { past_of }
 import ../rules/reasons { Reason }
 import ./lessons { lesson }
+import ./sayings { saying }
 import ./telling { telling }
 
 pub table outcome_label(outcome: Outcome) -> Str {
@@ -40,6 +41,7 @@ pub fn thinking(game: Game, reason: Reason) -> Text? {
     :went_well(habit) | :steering_clear(habit) => recollection(game, habit)
     :your_advice => "She’s willing to take your word for it."
     :your_old_advice => "She remembers something that you said {when_you_said_it(game)}."
+    :your_warning(habit) => "She says it to herself, just as you did: “{saying(habit)}”"
     :not_listening => "{grievance(game)} here before, so she isn’t listening."
     :nearest_to_hand => none
   }
