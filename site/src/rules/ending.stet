@@ -19,8 +19,10 @@ pub fn contact(mind: Mind) -> Contact {
   claim (result == :call) == (Kind.all.count(kind => mind.asks_for_help(kind)) >= 3)
   claim (result == :silence) == (every kind: Kind { not mind.asks_for_help(kind) })
 
-  // She never calls or writes to a parent whose advice has never helped.
-  claim result == :silence or mind.advice.any(advice => advice.verdict == :helped)
+  // She never calls or writes to a parent whose advice and warnings have never helped.
+  claim result == :silence
+    or mind.advice.any(advice => advice.verdict == :helped)
+    or mind.turnings.any(turning => turning.verdict == :helped)
 
   trusted = trusted_kinds(mind).size
   if trusted >= kinds_for_a_call { :call } else if trusted > 0 { :message } else { :silence }

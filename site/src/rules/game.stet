@@ -3,7 +3,7 @@
 import json { Json }
 import ./custody { Custody, Handover }
 import ./habits { Habit, Kind, Outcome, Pick }
-import ./mind { Advice, Memory, Mind, verdict }
+import ./mind { Advice, Memory, Mind, Turning, Verdict, verdict }
 import ./plot { Scene, outcome_of }
 import ./reasons { Reason, reason }
 
@@ -52,6 +52,12 @@ pub fn Turn.advice(self) -> Advice? {
     verdict: verdict(advised == @pick, @outcome()),
     age: @scene.age,
   }
+}
+
+// A warning is only judged when it turns her, and then as advice that she followed would be.
+pub fn Turn.turning(self) -> Turning? {
+  some(:your_warning(habit)) = @reason else return none
+  Turning { habit, verdict: verdict(true, @outcome()) }
 }
 
 // Pointing her to the best option never costs you her trust, and pointing her to the worst never
@@ -124,7 +130,7 @@ pub type Game {
 pub fn Game.new() -> Game {
   claim result.scene == :socks and result.stage == :deciding and result.turns.is_empty()
   claim result.mind.memories.size == 0 and result.mind.advice.is_empty()
-  claim result.mind.warnings.size == 0
+  claim result.mind.warnings.size == 0 and result.mind.turnings.is_empty()
   claim every kind: Kind {
     not result.custody.is_hers(kind) and result.custody.wanted_at(kind) == kind.due_age
   }
@@ -240,7 +246,8 @@ pub proof fn a_warning_rules_its_habit_out(game: Game, advised: Habit?) {
   claim if mind.warning(kind) is some(habit)
       and mind.felt(habit) is none
       and advised != habit
-      and mind.trust(kind) >= 0 {
+      and mind.trust(kind) >= 0
+      and not mind.turnings.any(t => t.habit == habit and t.verdict == :misled) {
     game.scene.options[pick] != habit
   } else {
     pick == mind.favorite(game.scene.options, advised)
@@ -400,6 +407,22 @@ pub fn Game.play(edit self, move: Move) -> Bool {
     @mind.advice == old @mind.advice
   }
 
+  // A warning is counted just when it's her reason, and by how the thing that she did instead went.
+  claim if result
+      and old @stage == :deciding
+      and @stage is :wobbling(turn) | :settled(turn)
+      and turn.reason is some(:your_warning(habit)) {
+    spec earned = match outcome_of(@scene.options[turn.pick]) {
+      :well => Verdict.helped
+      :so_so => Verdict.unclear
+      :badly => Verdict.misled
+    }
+
+    @mind.turnings == old @mind.turnings + [Turning { habit, verdict: earned }]
+  } else {
+    @mind.turnings == old @mind.turnings
+  }
+
   if not @allows(move) { return false }
   match move {
     :choose(pick) => @choose_for_her(pick)
@@ -432,6 +455,7 @@ fn Game.leave_to_her(edit self, advised: Pick?) {
   }
 
   if turn.advice() is some(advice) { @mind.hear(advice) }
+  if turn.turning() is some(turning) { @mind.note_turning(turning) }
   if turn.outcome() == :badly and not @is_hers() { @stage = :wobbling(turn) } else { @settle(turn) }
 }
 

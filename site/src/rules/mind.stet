@@ -9,6 +9,9 @@ pub type Verdict = helped | unclear | misled
 
 pub data Advice { habit: Habit, verdict: Verdict, age: Int }
 
+// A time that your warning against this habit turned her, judged by what she did instead.
+pub data Turning { habit: Habit, verdict: Verdict }
+
 // How a piece of advice looks to her afterward. She only sees the result of what she did, so advice
 // that she passed over looks good if she came to grief, and needless if she didn't.
 pub table verdict(was_followed: Bool, outcome: Outcome) -> Verdict {
@@ -23,10 +26,12 @@ pub type Mind {
   pub readonly memories: Map<Habit, Memory> = Map(),
   pub readonly advice: List<Advice> = [],
   pub readonly warnings: Map<Kind, Habit> = Map(),
+  pub readonly turnings: List<Turning> = [],
 }
 
 pub fn Mind.new() -> Mind {
-  claim result.memories.size == 0 and result.advice.is_empty() and result.warnings.size == 0
+  claim result.memories.size == 0 and result.advice.is_empty()
+  claim result.warnings.size == 0 and result.turnings.is_empty()
 
   Mind {}
 }
@@ -64,6 +69,18 @@ pub fn Mind.hear_warning(edit self, habit: Habit) {
 // The habit of this kind that you have warned her against.
 pub fn Mind.warning(self, kind: Kind) -> Habit? { @warnings.get(kind) }
 
+pub fn Mind.note_turning(edit self, turning: Turning) {
+  claim @turnings == old @turnings + [turning]
+  claim identical(self, Mind { ..old self, turnings: @turnings })
+
+  @turnings.push(turning)
+}
+
+// She drops a warning for good once it has counted against you.
+pub fn Mind.has_dropped(self, habit: Habit) -> Bool {
+  @turnings.any(turning => turning.habit == habit and turning.verdict == :misled)
+}
+
 pub fn Mind.felt(self, habit: Habit) -> Outcome? {
   claim if @memories.get(habit) is some(memory) { result == memory.outcome } else { result is none }
 
@@ -83,27 +100,33 @@ pub fn Mind.advice_on(self, kind: Kind) -> List<Advice> {
   @advice.filter(advice => advice.habit.kind == kind)
 }
 
-// The times that your advice in this kind has helped, less the times that it has misled.
+// The times that your advice and your warning in this kind have helped, less the times that they
+// have misled.
 pub fn Mind.trust(self, kind: Kind) -> Int {
   claim result
     == @advice.count(a => a.habit.kind == kind and a.verdict == :helped)
+      + @turnings.count(t => t.habit.kind == kind and t.verdict == :helped)
       - @advice.count(a => a.habit.kind == kind and a.verdict == :misled)
+      - @turnings.count(t => t.habit.kind == kind and t.verdict == :misled)
 
-  @count_advice(kind, :helped) - @count_advice(kind, :misled)
+  @count_verdicts(kind, :helped) - @count_verdicts(kind, :misled)
 }
 
-fn Mind.count_advice(self, kind: Kind, wanted: Verdict) -> Size {
+fn Mind.count_verdicts(self, kind: Kind, wanted: Verdict) -> Int {
   @advice.count(advice => advice.habit.kind == kind and advice.verdict == wanted)
+    + @turnings.count(turning => turning.habit.kind == kind and turning.verdict == wanted)
 }
 
 pub fn Mind.asks_for_help(self, kind: Kind) -> Bool {
   claim result
     == (@advice.count(a => a.habit.kind == kind and a.verdict == :helped)
-      > @advice.count(a => a.habit.kind == kind and a.verdict == :misled))
+        + @turnings.count(t => t.habit.kind == kind and t.verdict == :helped)
+      > @advice.count(a => a.habit.kind == kind and a.verdict == :misled)
+        + @turnings.count(t => t.habit.kind == kind and t.verdict == :misled))
 
-  // She never turns to someone whose advice has never helped.
+  // She never turns to someone whose advice and warnings have never helped.
   claim if result {
-    any advice in @advice { advice.verdict == :helped }
+    @advice.any(a => a.verdict == :helped) or @turnings.any(t => t.verdict == :helped)
   }
 
   @trust(kind) > 0
@@ -144,6 +167,7 @@ pub fn Mind.heeds(self, habit: Habit, advised: Habit?) -> Bool {
     and @felt(habit) is none
     and advised != habit
     and @trust(habit.kind) >= 0
+    and not @has_dropped(habit)
 }
 
 // This puts a habit behind everything but a mistake that she has felt, which no warning outweighs.
@@ -229,7 +253,7 @@ pub proof fn only_experience_and_advice_count(
   advised: Habit?,
 ) {
   require every habit in options { one.felt(habit) == other.felt(habit) }
-  require one.advice == other.advice
+  require one.advice == other.advice and one.turnings == other.turnings
   require every kind: Kind { one.warning(kind) == other.warning(kind) }
   claim one.decide(options, advised) == other.decide(options, advised)
 }
@@ -254,6 +278,7 @@ pub proof fn she_cannot_see_ahead(
       and one.advice.any(a => a.habit == habit and a.verdict == :misled)
         == other.advice.any(a => a.habit == stand_in and a.verdict == :misled)
       and (one.warning(habit.kind) == habit) == (other.warning(stand_in.kind) == stand_in)
+      and one.has_dropped(habit) == other.has_dropped(stand_in)
       and one.trust(habit.kind) == other.trust(stand_in.kind)
   }
 

@@ -89,6 +89,14 @@ test "a warning gives way to what she has felt, to advice for that habit, and to
   expect warned(having_heard(:own_style, [:misled]), :ignoring_weather).decide(socks, none) == 0
 }
 
+test "a warning that has counted against you stays dropped, though you win back her trust" {
+  var mind = warned(having_heard(:own_style, [:helped]), :ignoring_weather)
+  mind.note_turning(Turning { habit: :ignoring_weather, verdict: :unclear })
+  expect mind.trust(:clothes) == 1 and mind.decide(socks, none) == 1
+  mind.note_turning(Turning { habit: :ignoring_weather, verdict: :misled })
+  expect mind.trust(:clothes) == 0 and mind.trust(:money) == 0 and mind.decide(socks, none) == 0
+}
+
 test "a warning outweighs your old advice, and may turn her to where your advice once failed" {
   advised_once = having_heard(:dressing_for_it, [:unclear])
   expect warned(advised_once, :dressing_for_it).decide(socks, none) == 0

@@ -1,7 +1,7 @@
 // Ways of playing a whole childhood, for other tests to use.
 import random
 import ./game { Game, Move }
-import ./habits { Kind, Outcome, Pick }
+import ./habits { Habit, Kind, Outcome, Pick }
 import ./plot { outcome_of }
 
 // A wise parent always advises the best option, and a patient one does so only in the second
@@ -49,12 +49,16 @@ pub fn Parent.moves_until(self, is_done: fn(Game) -> Bool) -> List<Move> {
 const picks: [Pick; 3] = [0, 1, 2]
 
 // A whole childhood, each of whose moves is drawn from those that are allowed.
-pub fn random_moves(seed: Int) -> List<Move> {
+pub fn random_moves(seed: Int, gives_warnings: Bool = false) -> List<Move> {
   var dice = random.new(seed), game = Game(), moves = List<Move>()
   while game.stage != :over {
     var drawn: List<Move> = [:stay_quiet, :step_in, :let_her_feel_it, :turn_page, :time_passes]
     for pick in picks { drawn.extend([:choose(pick), :advise(pick)]) }
     if dice.below(20) == 0 { drawn.push(:hand_over(Kind.all[dice.below(Kind.all.size)])) }
+    if gives_warnings {
+      drawn.push(:hand_over_with_warning(Habit.all[dice.below(Habit.all.size)]))
+    }
+
     move = drawn[dice.below(drawn.size)]
     if game.play(move) { moves.push(move) }
   }
