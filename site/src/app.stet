@@ -6,6 +6,7 @@ import ./views/cover { Cover }
 import ./views/last_chapter { Diary, LastPage, PlainNotices }
 import ./views/masthead { Masthead }
 import ./views/notebook { Notebook }
+import ./views/questions { HandoverQuestion }
 import ./views/scene { ScenePage }
 import ./views/sides { Sides, Tokens }
 
@@ -19,6 +20,7 @@ view Page() {
   <div id="top" class="book">
     if session.daughter is some(daughter) { <Story daughter={daughter}/> } else { <Cover/> }
     <dialog.ConfirmDialog/>
+    <HandoverQuestion/>
   </div>
 }
 

@@ -23,6 +23,13 @@ fn press_and_let_her_feel_it(tab: BrowserTab, button: Str) {
   }
 }
 
+// The warning is named by the option that first offered its habit.
+pub fn hand_over_warning_against(tab: BrowserTab, kind: Str, option: Str) {
+  tab.click("Hand over {kind}")
+  tab.click(css(".saying small", text: option))
+  tab.click("Let go")
+}
+
 pub fn stay_quiet_until(tab: BrowserTab, title: Str) {
   while tab.texts(css("#scene-title")) != [title] {
     if tab.is_visible("Stay quiet") { stay_quiet(tab) }

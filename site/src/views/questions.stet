@@ -1,15 +1,20 @@
 // The questions that come before a step that can't be undone.
 import widgets/dialog
+import ../rules/game { Move }
 import ../rules/habits { Kind }
 import ../session
+import ./handover { Handover }
 
 pub type Question = hand_over(Kind) | start_over
+
+// The kind that you're being asked about handing over.
+var leaving: Kind? = none
 
 pub action ask(question: Question) {
   skip if running
 
   match question {
-    :hand_over(kind) => await ask_to_hand_over(kind)
+    :hand_over(kind) => @leaving = kind
     :start_over => await ask_to_start_over()
   }
 }
@@ -19,20 +24,20 @@ task withdraw_question {
   restart on session.shown
 
   ask.stop()
+  @leaving = none
 }
 
-fn ask_to_hand_over(kind: Kind) {
-  is_sure = await dialog.confirm(
-    "Hand over {kind.name}?",
-    detail: "You can still advise her, but you’ll never again choose for her in this, or step in when it goes wrong.",
-    accept: "Let go",
-    decline: "Not yet",
-  )
-  if is_sure {
-    session.play(:hand_over(kind))
-    Window.focus("scene-title")
-    Window.scroll_to("top")
+pub view HandoverQuestion() {
+  if @leaving is some(kind) {
+    <Handover key={kind} kind={kind} on.let_go={let_go(value)} on.back_out={@leaving = none}/>
   }
+}
+
+fn let_go(move: Move) {
+  @leaving = none
+  session.play(move)
+  Window.focus("scene-title")
+  Window.scroll_to("top")
 }
 
 fn ask_to_start_over() {

@@ -4,12 +4,13 @@
   display: grid;
   grid-area: 1 / 1 / 2 / 4;
   grid-template-columns: var(--side) var(--side);
+  grid-template-rows: auto 1fr;
   justify-content: space-between;
   container-type: inline-size;
   pointer-events: none;
 }
 
-.side-of-page { min-width: 0; grid-row: 1; padding: .7rem .9rem; border-radius: 14px }
+.side-of-page { min-width: 0; grid-row: 1 / 3; padding: .7rem .9rem; border-radius: 14px }
 .side-of-page.yours { grid-column: 1; background: var(--yours-wash); color: var(--yours) }
 .side-of-page.hers { grid-column: 2; background: var(--hers-wash); color: var(--hers) }
 h2 { display: flex; align-items: baseline; justify-content: space-between; font-size: 1.35rem; font-style: italic }
@@ -17,6 +18,8 @@ h2 span { overflow: hidden; padding-right: .3rem; text-overflow: ellipsis; white
 h2 small { color: inherit; font-size: 1rem }
 
 ul { display: grid; grid-area: 1 / 1 / 2 / 3; gap: .6rem; align-content: start; padding: 3.1rem .6rem .6rem }
+
+.last-chance { grid-area: 2 / 1; padding: 0 .9rem .7rem; color: var(--yours); font-size: .75rem; line-height: 1.3 }
 
 .lane { --card: calc(var(--side) - 1.2rem); position: relative }
 .lane::before, .lane::after { content: ""; position: absolute; inset-block: 0; width: var(--card); box-sizing: border-box; border: 1.5px dashed; border-radius: 10px; opacity: .3 }
@@ -45,6 +48,7 @@ ul { display: grid; grid-area: 1 / 1 / 2 / 3; gap: .6rem; align-content: start; 
 
 h3 { display: flex; flex-wrap: wrap; align-items: center; gap: .1rem .4rem; color: var(--holder); font-size: 1.08rem; transition: color 1.8s }
 .standing, .holder { color: var(--faint-ink); font-size: .78rem }
+.parting-words { color: var(--yours); font: italic .92rem/1.2 var(--serif) }
 footer { display: flex; flex-wrap: wrap; align-items: center; justify-content: space-between; min-height: 1.7rem }
 footer button { min-height: 1.7rem; padding: 0 .35rem; gap: .15rem; background: var(--yours-wash); color: var(--yours); font-size: .74rem }
 footer button:hover { background: var(--hers-wash); color: var(--hers) }

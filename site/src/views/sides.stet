@@ -4,6 +4,7 @@ import icons { Icon }
 import ../rules/habits { Kind }
 import ../rules/mind { Mind }
 import ../session
+import ../story/sayings { saying }
 import ./questions
 
 pub view KindIcon(kind: Kind) {
@@ -29,6 +30,11 @@ pub view Sides(name: Str) {
         <li class="lane"><Card kind={kind}/></li>
       }
     </ul>
+    if not @custody.yours().is_empty() {
+      <p class="last-chance">
+        "Hand one over, and you can send a warning with it. If she takes it first, the chance is gone."
+      </p>
+    }
   </section>
 }
 
@@ -44,6 +50,12 @@ view Card(kind: Kind) {
   >
     <h3><KindIcon kind={kind}/>{kind.label} <Judgment mind={@game.mind} kind={kind}/></h3>
     <p class="standing">{standing(@game.mind, kind)}</p>
+    if @game.mind.warning(kind) is some(habit) {
+      <p class="parting-words">
+        <span class="sr-only">"Your warning: "</span>
+        <q>{saying(habit)}</q>
+      </p>
+    }
     <footer>
       <span class="holder">
         match @game.custody.handover(kind) {

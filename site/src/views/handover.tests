@@ -1,0 +1,111 @@
+import test_tabs { BrowserTab, css, open_tab, wait }
+import ../playing { hand_over_warning_against, open_after, open_book, stay_quiet_until }
+
+with test_tabs
+
+fn warnings_on_cards(tab: BrowserTab) -> List<Text> { tab.texts(css(".parting-words q")) }
+
+test "in the first scene clothes has three warnings, and money can go without one" {
+  tab = open_book()
+  tab.click("Hand over clothes")
+  expect tab.texts(css(".saying")) == [
+    "Don’t pick a thing just because it’s pretty. The sparkly party socks",
+    "Don’t dress to please the grown-ups. The gray pair that matches",
+    "Don’t let the weather tell you what to wear. Two odd wool socks",
+  ]
+  tab.click("Not yet")
+  tab.click("Hand over money")
+  expect tab.count(css("dialog input")) == 0 and tab.has_text(css("dialog"), "nothing to warn her")
+  tab.click("Let go")
+  expect tab.texts(css(".kind.hers h3")) == ["Money"] and warnings_on_cards(tab).is_empty()
+}
+
+test "by the skates money has five warnings, and only the wand is marked as felt" {
+  tab = open_after(:quiet, game => game.scene == :skates)
+  tab.click("Hand over money")
+  expect tab.texts(css(".saying small")) == [
+    "The wand that lights up",
+    "Take it home to the pig",
+    "One ride on the carousel",
+    "Get an advance, and skate today",
+    "Fill a jar for six weeks",
+  ]
+  expect tab.texts(css(".saying:has(.felt) small")) == ["The wand that lights up"]
+}
+
+test "a result that she was spared, or that you chose, isn't marked as felt" {
+  tab = open_after(each(:rescuer, :controlling), game => game.scene == :skates)
+  tab.click("Hand over money")
+  expect tab.count(css(".saying")) == 5 and tab.count(css(".felt")) == 0
+}
+
+test "backing out changes nothing, and forgets the warning that you had picked" {
+  tab = open_book()
+  saved = tab.stored(:local, "childhood")
+  tab.click("Hand over clothes")
+  tab.click(css(".saying small", text: "The sparkly party socks"))
+  if each(true, false) { tab.click("Not yet") } else { tab.press("escape") }
+  expect tab.stored(:local, "childhood") == saved and tab.is_focused("Hand over clothes")
+  tab.click("Hand over clothes")
+  tab.click("Let go")
+  expect tab.texts(css(".kind.hers h3")) == ["Clothes"] and warnings_on_cards(tab).is_empty()
+}
+
+test "her card carries the warning, and there's no way to give another" {
+  tab = open_book()
+  hand_over_warning_against(tab, "clothes", "The gray pair that matches")
+  tab.reload()
+  expect tab.texts(css("#card-clothes q")) == ["Don’t dress to please the grown-ups."]
+  expect warnings_on_cards(tab).size == 1 and tab.count(css("#card-clothes button")) == 0
+  expect tab.texts(css("#card-clothes .holder")) == ["You handed it over at 3"]
+}
+
+test "the page says that the chance can be lost, for as long as any kind is yours" {
+  tab = open_book()
+  for title in ["The Sock Drawer", "Getting Home"] {
+    stay_quiet_until(tab, title)
+    expect tab.has_text(css(".last-chance"), "If she takes it first, the chance is gone.")
+  }
+
+  stay_quiet_until(tab, "What She Said to Amara")
+  expect tab.count(css(".last-chance")) == 0
+}
+
+test "of two tabs that each have a warning picked, only the first to let go gives it" {
+  one = open_book()
+  other = open_tab("/")
+  one.click("Hand over clothes")
+  one.click(css(".saying small", text: "The sparkly party socks"))
+  hand_over_warning_against(other, "clothes", "Two odd wool socks")
+  expect not one.is_visible("Let go")
+  expect warnings_on_cards(one) == ["Don’t let the weather tell you what to wear."]
+}
+
+test "a warning can be given by the keyboard alone" {
+  tab = open_book()
+  tab.resize(1280, 800)
+  tab.press_in("Hand over clothes", "enter")
+  tab.press("enter")
+  expect tab.is_focused("No warning") and tab.is_checked("No warning")
+  for pressed in ["down", "down", "tab", "tab"] { tab.press(pressed) }
+  expect tab.is_focused("Let go")
+  tab.press("enter")
+  expect warnings_on_cards(tab) == ["Don’t dress to please the grown-ups."]
+  expect tab.is_focused(css("#scene-title"))
+}
+
+test "the longest list fits a small phone, upright or sideways, and its last warning can be given" {
+  (width, height) = each((320, 568), (568, 320))
+  tab = open_after(:quiet, game => game.scene == :pool)
+  tab.resize(width, height)
+  tab.click("Hand over routes")
+  wait(1s)
+  box = tab.bounding_box(css("dialog"))
+  expect box.x >= 0.0 and box.x + box.width <= F64(width)
+  expect box.y >= 0.0 and box.y + box.height <= F64(height)
+  expect tab.count(css(".saying")) == 6 and not tab.overflows_horizontally(css("dialog"))
+  tab.click(css(".saying small", text: "Two buses, an hour early"))
+  wait(1s)
+  tab.click("Let go")
+  expect warnings_on_cards(tab) == ["Don’t be in a hurry to set off."]
+}
