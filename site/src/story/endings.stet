@@ -12,7 +12,7 @@ pub table evening(day: Day) -> Str {
 // What she goes by, as she looks at the phone.
 pub fn weighing(game: Game) -> Text {
   trusted = trusted_kinds(game.mind)
-  if game.mind.advice.is_empty() {
+  if game.mind.advice.is_empty() and game.mind.warnings.size == 0 {
     return "She tries to think what you would say, and finds that she doesn’t know."
   }
 

@@ -63,15 +63,13 @@ fn when_you_said_it(game: Game) -> Str {
 
 // Advice also counts against you if she passes it over and does well.
 fn grievance(game: Game) -> Str {
-  was_let_down = game.turns.any(turn => {
-    turn.scene != game.scene
-      and turn.scene.kind() == game.scene.kind()
-      and turn.role == :advised(turn.pick)
-      and turn.outcome() == :badly
-  })
+  earlier =
+    game.turns.filter(turn => turn.scene != game.scene and turn.scene.kind() == game.scene.kind())
 
-  if was_let_down {
+  if earlier.any(turn => turn.role == :advised(turn.pick) and turn.outcome() == :badly) {
     "Your advice has let her down"
+  } else if earlier.any(turn => turn.turning()?.verdict == :misled) {
+    "Your warning has let her down"
   } else {
     "She has done better without your advice"
   }
@@ -92,13 +90,24 @@ table how_advice_looks(was_followed: Bool, verdict: Verdict) -> Str {
   _     | :unclear => "Your advice proved nothing either way."
 }
 
-// Returns none if you stayed quiet, which changes nothing between you.
+table how_warning_looks(verdict: Verdict) -> Str {
+  :helped  => "Your warning helped, and counts for you."
+  :unclear => "Your warning proved nothing either way, and counts for nothing."
+  :misled  => "Your warning let her down. It counts against you, and she drops it."
+}
+
+// Returns none if you stayed quiet and no warning turned her, which changes nothing between you.
 pub fn what_it_meant_for_you(game: Game, turn: Turn) -> Text? {
   kind = turn.scene.kind()
+  var judged = List<Text>()
+  if turn.turning() is some(turning) { judged.push(how_warning_looks(turning.verdict)) }
   if turn.advice() is some(advice) {
+    judged.push(how_advice_looks(advice.habit == turn.habit(), advice.verdict))
+  }
+
+  if not judged.is_empty() {
     asks = if game.mind.asks_for_help(kind) { "would" } else { "wouldn’t" }
-    looks = how_advice_looks(advice.habit == turn.habit(), advice.verdict)
-    return "{looks} On balance, she {asks} ask you about {kind.name}."
+    return "{judged.join(" ")} On balance, she {asks} ask you about {kind.name}."
   }
 
   if turn.role != :chose or game.is_hers() { return none }

@@ -13,7 +13,22 @@ fn expect_true_thought(game: Game, turn: Turn) {
 
   if thought.contains("years ago") { expect years_since.any(years => years > 1) }
   if thought.contains("last year") { expect years_since == [1] }
-  if thought.contains("let her down") { expect taken.any(other => other.outcome() == :badly) }
+  if thought.contains("advice has let her down") {
+    expect taken.any(other => other.outcome() == :badly)
+  }
+
+  if thought.contains("warning has let her down") {
+    expect earlier.any(
+      other => other.reason is some(:your_warning(_)) and other.outcome() == :badly
+    )
+  }
+
+  if thought.contains("Don’t") {
+    warning =
+      game.mind.warning(turn.scene.kind()) else panic("she quotes a warning that she never had")
+    expect thought.contains(saying(warning)) and turn.habit() != warning
+  }
+
   if thought.contains("better without") {
     expect passed_over.any(other => other.outcome() == :well)
   }
@@ -27,7 +42,7 @@ fn expect_true_thought(game: Game, turn: Turn) {
 
 test "whatever her thoughts recall did happen, and when they say it did" {
   var game = Game()
-  for move in random_moves(each(0..300)) {
+  for move in random_moves(each(0..300), gives_warnings: each(true, false)) {
     _ = game.play(move)
     if game.stage is :wobbling(turn) | :settled(turn) { expect_true_thought(game, turn) }
   }

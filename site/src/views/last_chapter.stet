@@ -10,10 +10,13 @@ import ../story/narration
 import ../story/telling { telling }
 
 // How long each stage stays up, which is enough for an unhurried reader.
-pub table reading_time(stage: Stage) -> Duration {
-  :last_word    => 20s
-  :by_the_phone => 11s
-  else          => 9s
+pub fn reading_time(stage: Stage) -> Duration {
+  match stage {
+    :last_word => 20s
+    :by_the_phone => 11s
+    :settled(turn) if turn.turning() is not none => 15s
+    else => 9s
+  }
 }
 
 // Her day waits while nobody is watching, and you get the page's whole time when you come back.
