@@ -9,6 +9,8 @@ const quoting_you =
 
 fn pick_and_why(tab: BrowserTab) -> List<Text> { tab.texts(css(".decided strong, .thinking")) }
 
+fn notes_on_warning(tab: BrowserTab) -> List<Text> { tab.texts(css(".warned p")) }
+
 fn warned_against_the_sparkly_socks() -> BrowserTab {
   tab = open_book()
   hand_over_warning_against(tab, "clothes", "The sparkly party socks")
@@ -53,6 +55,13 @@ test "a warning against the sparkly socks turns her at three, at eleven and at n
   if reloads { tab.reload() }
   expect tab.texts(css("#scene-title")) == ["She Sends a Picture"]
   expect not tab.screen().contains("Pretty isn’t the same as warm.")
+  expect notes_on_warning(tab) == [
+    "At 3 you warned her: Don’t pick a thing just because it’s pretty.",
+    "At 3 it turned her to The gray pair that matches. That proved nothing.",
+    "At 11 it turned her to Your old raincoat, cut down. That counts for you.",
+    "At 19 it turned her to Boots, and two odd wool socks. That counts for you.",
+    "She still goes by it.",
+  ]
 }
 
 test "advice for the very thing that you warned against is taken, and is all that's counted" {
@@ -62,6 +71,7 @@ test "advice for the very thing that you warned against is taken, and is all tha
   expect tab.count(css(".wobble")) == 0
   expect tab.texts(css(".for-you"))
     == ["Your advice let her down. On balance, she wouldn’t ask you about clothes."]
+  expect notes_on_warning(tab)[1..] == ["She has felt this for herself, and goes by that instead."]
 }
 
 fn turned_to_the_bow() -> BrowserTab {
@@ -92,6 +102,11 @@ test "a warning that lets her down is dropped, and winning back her trust doesn'
   stay_quiet_until(tab, "The Winter Dance")
   stay_quiet(tab)
   expect tab.texts(css(".decided strong")) == ["A dead man’s green velvet suit"]
+  expect tab.texts(css("#notes-clothes .warned p")) == [
+    "At 7 you warned her: Don’t make a spectacle of yourself.",
+    "At 7 it turned her to A bow just like Madison’s. That counts against you.",
+    "She has dropped it.",
+  ]
 }
 
 test "a warning can't talk her out of what she has felt go well" {
@@ -107,6 +122,10 @@ test "a warning can't talk her out of what she has felt go well" {
   wait(95s)
   expect tab.texts(css(".thinking"))
     == ["She thinks of the things you’ve told her, and of how they turned out."]
+  expect notes_on_warning(tab) == [
+    "At 8 you warned her: Don’t make a spectacle of yourself.",
+    "She has felt this for herself, and goes by that instead.",
+  ]
 }
 
 test "a warning does nothing while she isn't listening" {
@@ -115,9 +134,10 @@ test "a warning does nothing while she isn't listening" {
   advise(tab, "The wand that lights up")
   stay_quiet_until(tab, "The Yellow Skates")
   hand_over_warning_against(tab, "money", "Get an advance, and skate today")
+  expect notes_on_warning(tab)[1..] == ["She keeps it, but isn’t listening."]
   stay_quiet(tab)
   expect tab.texts(css(".decided strong")) == ["Get an advance, and skate today"]
-  expect tab.count(css(".for-you")) == 0
+  expect tab.count(css(".for-you, .turning")) == 0
 }
 
 test "a warning and advice in one scene are each judged" {

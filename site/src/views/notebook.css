@@ -9,5 +9,8 @@ ul { display: grid; gap: .45rem }
 .lesson { display: flex; align-items: baseline; gap: .45rem; animation: arrive .6s }
 .lesson q { font: italic 1rem/1.25 var(--serif) }
 .lesson small { color: var(--faint-ink); white-space: nowrap }
-.advice { padding-left: .55rem; border-left: 2px solid var(--yours); color: var(--yours); font-size: .8rem; line-height: 1.3 }
+.advice, .warned { padding-left: .55rem; border-left: 2px solid var(--yours); color: var(--yours); font-size: .8rem; line-height: 1.3 }
+.warned { display: grid; gap: .3rem; border-left-style: double; border-left-width: 4px }
+.warned q { font: italic 1rem/1.25 var(--serif) }
+.fate { font-weight: 600 }
 .blank { color: var(--faint-ink); font-size: .85rem }

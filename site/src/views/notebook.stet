@@ -1,9 +1,10 @@
 // Everything that she has to choose by: what she has felt, and what you have told her.
-import ../rules/habits { Kind }
-import ../rules/mind { Verdict }
+import ../rules/habits { Habit, Kind }
+import ../rules/mind { Mind, Verdict }
 import ../session
 import ../story/lessons { lesson }
 import ../story/narration
+import ../story/sayings { saying }
 import ../story/telling { telling }
 import ./sides { KindIcon }
 
@@ -50,6 +51,38 @@ view Entries(kind: Kind) {
           ". That {verdict_label(advice.verdict)}."
         </li>
       }
+      if @mind.warning(kind) is some(habit) { <Warning habit={habit}/> }
     </ul>
   </div>
+}
+
+view Warning(habit: Habit) {
+  handover = session.game.custody.handover(habit.kind) else return
+
+  <li class="warned">
+    <p>"At {handover.scene.age} you warned her: " <q>{saying(habit)}</q></p>
+    for turn in session.game.turns key turn.scene {
+      turning = turn.turning() else continue
+      if turning.habit != habit { continue }
+      <p class="turning">
+        "At {turn.scene.age} it turned her to "
+        <i>{telling(turn.scene, session.past).options[turn.pick].label}</i>
+        ". That {verdict_label(turning.verdict)}."
+      </p>
+    }
+    <p class="fate">{fate(session.game.mind, habit)}</p>
+  </li>
+}
+
+fn fate(mind: Mind, habit: Habit) -> Str {
+  if mind.has_dropped(habit) { return "She has dropped it." }
+  if mind.felt(habit) is not none {
+    return "She has felt this for herself, and goes by that instead."
+  }
+
+  if mind.heeds(habit, none) {
+    "She still goes by it."
+  } else {
+    "She keeps it, but isn’t listening."
+  }
 }
