@@ -2,7 +2,7 @@
 import random
 import ./game { Game, Move }
 import ./habits { Habit, Kind, Outcome, Pick }
-import ./plot { outcome_of }
+import ./plot { Scene, outcome_of }
 
 // A wise parent always advises the best option, and a patient one does so only in the second
 // chapter. A rescuer stays quiet, but steps in whenever that's possible. A fashionable parent
@@ -39,6 +39,22 @@ pub fn Parent.moves_until(self, is_done: fn(Game) -> Bool) -> List<Move> {
   var game = Game(), moves = List<Move>()
   while not is_done(game) {
     move = @next_move(game)
+    if not game.play(move) { panic("the parent made a move that isn't allowed") }
+    moves.push(move)
+  }
+
+  moves
+}
+
+// A whole childhood in which each kind is handed over with its warning as that scene opens.
+pub fn Parent.moves_with_warnings(self, warnings: [(Scene, Habit)]) -> List<Move> {
+  var game = Game(), moves = List<Move>()
+  while game.stage != :over {
+    due = warnings.first_where(((scene, habit)) => {
+      scene == game.scene and game.mind.warning(habit.kind) is none
+    })
+
+    move = if due is some((_, habit)) { Move.hand_over_with_warning(habit) } else { @next_move(game) }
     if not game.play(move) { panic("the parent made a move that isn't allowed") }
     moves.push(move)
   }

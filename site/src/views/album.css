@@ -17,6 +17,7 @@ h3 small { color: var(--hers); font: .75rem var(--font-sans) }
 }
 .mark {
   position: absolute;
+  z-index: 1;
   display: grid;
   place-items: center;
   width: 2rem;
@@ -27,6 +28,12 @@ h3 small { color: var(--hers); font: .75rem var(--font-sans) }
   background: var(--tone);
   color: white;
 }
+.turned, .ring { box-shadow: 0 0 0 2.5px var(--yours) }
+.ring { width: .7rem; height: .7rem; margin-inline: 3px; border-radius: 50% }
+
+.lifeline:has(.flag) { padding-top: 1.1rem }
+.flag { position: absolute; bottom: 100%; display: grid; place-items: end start; width: 1.5rem; height: 1.5rem; margin-left: -.2rem; color: var(--yours); font-size: 1.2rem }
+.flag::after { content: ""; position: absolute; top: calc(100% - .2rem); left: .15rem; width: 1.6px; height: 1rem; background: currentColor }
 
 .ages { position: relative; height: 1.2rem; margin-left: calc(var(--labels) + 1rem); color: var(--faint-ink); font-size: .8rem }
 .ages span { position: absolute; translate: -50% 0 }
@@ -42,4 +49,5 @@ button { justify-self: center }
   .chart { --labels: 0rem }
   .lifeline { grid-template-columns: 1fr }
   .mark { scale: .8 }
+  .lifeline:has(.flag) { row-gap: 1.2rem; padding-top: 0 }
 }

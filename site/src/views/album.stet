@@ -3,11 +3,12 @@ import icons { Icon }
 import widgets/tooltips
 import ../rules/ending { kinds_for_a_call, last_day_mishaps, trusted_kinds }
 import ../rules/game { Game, Turn }
-import ../rules/habits { Kind, Outcome }
+import ../rules/habits { Habit, Kind, Outcome }
 import ../rules/plot { Scene }
 import ../session
 import ../story/endings { listed }
 import ../story/narration
+import ../story/sayings { saying }
 import ../story/telling { telling }
 import ./questions
 import ./sides { KindIcon }
@@ -90,16 +91,38 @@ view Lifeline(kind: Kind) {
       for turn in session.game.turns key turn.scene {
         if turn.scene.kind() == kind { <Mark turn={turn}/> }
       }
+      if session.game.mind.warning(kind) is some(habit) {
+        <Flag habit={habit} age={handover.scene.age}/>
+      }
     </div>
   </div>
 }
 
+// This stands above the line, since a pick is often marked at the same age.
+view Flag(habit: Habit, age: Int) {
+  live summary = "Age {age}: You warned her, “{saying(habit)}”"
+
+  <span
+    class="flag"
+    style.left="{percent_at(age)}%"
+    role="img"
+    tabindex="0"
+    aria-label={@summary}
+    data-tip={@summary}
+  >
+    <Icon name={icons.flag}/>
+  </span>
+}
+
 view Mark(turn: Turn) {
   live told = telling(turn.scene, session.past)
-  live summary = "Age {turn.scene.age}: {@told.options[turn.pick].label}. {your_part(turn).label}. {narration.outcome_label(turn.outcome())}."
+  live was_turned = turn.turning() is not none
+  live turned = if @was_turned { " Your warning turned her." } else { "" }
+  live summary = "Age {turn.scene.age}: {@told.options[turn.pick].label}. {your_part(turn).label}.{@turned} {narration.outcome_label(turn.outcome())}."
 
   <span
     class="mark outcome-{turn.outcome().name}"
+    class.turned={@was_turned}
     style.left="{percent_at(turn.scene.age)}%"
     role="img"
     tabindex="0"
@@ -123,6 +146,10 @@ view PartIcon(part: Part) {
 view Legend() {
   <ul class="legend">
     for part in Part.all { <li><PartIcon part={part}/>{part.label}</li> }
+    if session.game.mind.warnings.size > 0 {
+      <li><Icon name={icons.flag}/>"You warned her"</li>
+      <li><span class="ring"></span>"Your warning turned her"</li>
+    }
     for outcome in Outcome.all {
       <li><span class="pip outcome-{outcome.name}"></span>{narration.outcome_label(outcome)}</li>
     }

@@ -1,6 +1,7 @@
 import test_tabs { css, wait }
-import ../playing { open_after }
+import ../playing { open_after, open_with }
 import ../rules/game { replay }
+import ../rules/parents { Parent }
 
 with test_tabs
 
@@ -48,4 +49,31 @@ test "the chart tells a rescue from a fall, and both from her day alone" {
   tab = open_after(:rescuer, game => game.stage == :over)
   expect tab.count(css(".mark[aria-label*='You stepped in']")) == 10
   expect tab.count(css(".mark[aria-label*='You weren’t there']")) == 5
+}
+
+test "the chart marks a warning at its handover, and the picks that it turned" {
+  tab = open_with(Parent.quiet.moves_with_warnings([
+    (:socks, :ignoring_weather), (:hike, :borrowing),
+  ]))
+  expect tab.count(css(".flag")) == 2 and tab.count(css(".mark")) == 25
+  expect tab.attribute(css("#lifeline-money .flag"), "aria-label")
+    == "Age 11: You warned her, “Don’t spend what you haven’t got.”"
+  expect (tab.attribute(css("#lifeline-money .flag"), "style") else "").contains("50%")
+
+  // She had already felt the advance, so only the warning about clothes turned her.
+  expect tab.count(css(".turned")) == 3
+  expect [1, 3, 5].map(
+    nth => tab.attribute(css("#lifeline-clothes .turned:nth-of-type({nth})"), "aria-label") else ""
+  )
+    == [
+      "Age 3: The gray pair that matches. You stayed quiet. Your warning turned her. So-so.",
+      "Age 11: Your old raincoat, cut down. You stayed quiet. Your warning turned her. Went well.",
+      "Age 19: Boots, and two odd wool socks. You weren’t there. Your warning turned her. Went well.",
+    ]
+  expect tab.has_text(css(".legend"), "You warned her")
+}
+
+test "a childhood with no warnings has none on its chart" {
+  tab = open_after(:wise, game => game.stage == :over)
+  expect tab.count(css(".flag, .turned")) == 0 and not tab.has_text(css(".legend"), "warn")
 }
