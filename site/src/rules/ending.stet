@@ -1,6 +1,6 @@
 // Whether she calls home, and what kind of day she has had.
-import ./game { Game }
-import ./habits { Kind }
+import ./game { Game, Turn }
+import ./habits { Kind, Outcome }
 import ./mind { Mind }
 
 pub const kinds_for_a_call = 3
@@ -38,4 +38,40 @@ pub fn last_day(game: Game) -> Day {
     == (game.turns.count(turn => turn.scene.chapter == :last and turn.outcome() == :badly) >= 2)
 
   if last_day_mishaps(game) <= 1 { :good } else { :hard }
+}
+
+// The one pick of her last day that the ending tells of. There's none until she has made one.
+pub fn pick_to_tell(game: Game) -> Turn? {
+  spec picks = game.turns.filter(turn => turn.scene.chapter == :last)
+  claim (result is none) == picks.is_empty()
+  claim if result is some(told) {
+    any at in 0..picks.size {
+      picks[at] == told
+        and if picks.any(was_turned) {
+          was_turned(told) and every earlier in 0..at { not was_turned(picks[earlier]) }
+        } else if last_day(game) == :hard {
+          told.outcome() == :badly and every earlier in 0..at { picks[earlier].outcome() != :badly }
+        } else {
+          (every other in picks { merit(other.outcome()) <= merit(told.outcome()) })
+            and every earlier in 0..at { merit(picks[earlier].outcome()) < merit(told.outcome()) }
+        }
+    }
+  }
+
+  day = game.turns.filter(turn => turn.scene.chapter == :last)
+  if day.first_where(turn => turn.turning() is not none) is some(turned) { return turned }
+  if last_day(game) == :hard { return day.first_where(turn => turn.outcome() == :badly) }
+  if day.first_where(turn => turn.outcome() == :well) is some(best) { return best }
+  if day.first_where(turn => turn.outcome() == :so_so) is some(best) { return best }
+  day.first()
+}
+
+spec fn was_turned(turn: Turn) -> Bool { turn.reason is some(:your_warning(_)) }
+
+spec fn merit(outcome: Outcome) -> Int {
+  match outcome {
+    :well => 2
+    :so_so => 1
+    :badly => 0
+  }
 }
