@@ -8,6 +8,7 @@ import ./rules/parents { random_moves }
 import ./rules/past { past_of }
 import ./rules/plot { Scene }
 import ./story/endings { ending_of }
+import ./story/retelling { retelling }
 import ./story/telling { telling }
 
 // `recalled_in` has the titles of the later pages that speak of it, if she has it.
@@ -73,14 +74,16 @@ fn pages_of(moves: [Move]) -> List<Page> {
 }
 
 test "later words recall just what happened, whoever picked it" {
-  moves = random_moves(each(0..300))
+  moves = random_moves(each(0..300), gives_warnings: each(true, false))
   game = replay(moves)
   pages = pages_of(moves)
+  retold = retelling(game) else panic("the ending tells of nothing")
   for keepsake in Keepsake.all {
     later = pages[Int(keepsake.scene) + 1..]
     recalling = later.filter(page => page.words.contains(keepsake.word))
     due = later.filter(page => keepsake.is_hers(game) and keepsake.recalled_in.has(page.title))
     expect recalling.map(page => page.title) == due.map(page => page.title)
+    if retold.contains(keepsake.word) { expect keepsake.is_hers(game) }
   }
 }
 

@@ -1,6 +1,8 @@
 // What comes of a warning, as a parent sees it on the page.
 import test_tabs { BrowserTab, css, wait }
-import ./playing { advise, hand_over_warning_against, open_book, stay_quiet, stay_quiet_until }
+import ./playing {
+  advise, hand_over_warning_against, open_after, open_book, stay_quiet, stay_quiet_until,
+}
 
 with test_tabs
 
@@ -54,6 +56,11 @@ test "a warning against the sparkly socks turns her at three, at eleven and at n
   wait(2m)
   if reloads { tab.reload() }
   expect tab.texts(css("#scene-title")) == ["She Sends a Picture"]
+  expect tab.texts(css(".retelling")) == [
+    "A minute later, there’s more. “you told me, ‘Don’t pick a thing just because it’s pretty.’"
+      + " i wore my boots and the odd socks, and walked straight through the slush. i’m glad i"
+      + " listened.”",
+  ]
   expect not tab.screen().contains("Pretty isn’t the same as warm.")
   expect notes_on_warning(tab) == [
     "At 3 you warned her: Don’t pick a thing just because it’s pretty.",
@@ -147,5 +154,68 @@ test "a warning and advice in one scene are each judged" {
   expect pick_and_why(tab) == ["Your old raincoat, cut down", quoting_you]
   expect tab.texts(css(".for-you")) == [
     "Your warning helped, and counts for you. She was right not to listen. On balance, she wouldn’t ask you about clothes.",
+  ]
+}
+
+test "three warnings, given in time, spare a well-advised daughter her three mishaps" {
+  tab = open_after(:wise, game => game.scene == :pool)
+  hand_over_warning_against(tab, "routes", "Through the gap in the hedge")
+  advise_and_turn(tab, ["Two buses, an hour early"])
+  hand_over_warning_against(tab, "money", "Get an advance, and skate today")
+  advise_and_turn(tab, ["Two tickets to the observatory"])
+  hand_over_warning_against(tab, "time", "Every single one")
+  advise_and_turn(tab, [
+    "Plant one bean tonight",
+    "A dead man’s green velvet suit",
+    "Saturdays at the bike shop",
+    "The last train, looked up first",
+    "Turn up at her door in the rain",
+    "Shut the book, and go to the lake",
+  ])
+
+  // Three pages are six seconds longer, for the warnings on them.
+  always(() => tab.count(css("button, a, input, select, summary")) == 0, () => wait(157s))
+  expect tab.texts(css(".diary strong"))[1..4]
+    == ["Ask the woman at the flower stall", "A spoke key and an hour", "“Not tonight, sorry”"]
+  expect tab.texts(css(".diary small")) == List.filled(5, "Went well")
+  expect tab.texts(css("#scene-title, .retelling")) == [
+    "She Calls",
+    "There’s one part that she tells twice. “You told me, ‘Don’t take a shortcut you don’t know.’"
+      + " The trams stopped, and I asked the way at a flower stall. I got there early, with a"
+      + " tulip. I’m glad I listened.”",
+  ]
+}
+
+fn advise_and_turn(tab: BrowserTab, options: [Str]) {
+  for option in options {
+    advise(tab, option)
+    tab.click("Turn the page")
+  }
+}
+
+test "with the same advice and no warnings, she calls for help and tells you of the alley" {
+  tab = open_after(:wise, game => game.stage == :last_word)
+  expect tab.texts(css("#scene-title, .retelling")) == [
+    "She Calls for Help",
+    "She saves one part for last. “The trams stopped, and I tried an alley. It was"
+      + " all canal. I was fifty minutes late.”",
+  ]
+}
+
+test "if you stay quiet you're never offered a warning, and the book tells of the flower stall" {
+  tab = open_book()
+  always(
+    () => tab.count(css("dialog")) == 0,
+    () => {
+      stay_quiet_until(tab, "Seven in the Morning")
+      wait(3m)
+    },
+  )
+
+  expect tab.texts(css(".holder")).all(holder => holder.starts_with("She took it"))
+  expect tab.texts(css("#scene-title, .retelling")) == [
+    "She Doesn’t Call",
+    "Here is one thing that she might have told you. When the trams stopped she asked the way at a"
+      + " flower stall, and got there early, with a tulip.",
   ]
 }

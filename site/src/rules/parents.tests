@@ -54,7 +54,12 @@ pub fn Parent.moves_with_warnings(self, warnings: [(Scene, Habit)]) -> List<Move
       scene == game.scene and game.mind.warning(habit.kind) is none
     })
 
-    move = if due is some((_, habit)) { Move.hand_over_with_warning(habit) } else { @next_move(game) }
+    move = if due is some((_, habit)) {
+      Move.hand_over_with_warning(habit)
+    } else {
+      @next_move(game)
+    }
+
     if not game.play(move) { panic("the parent made a move that isn't allowed") }
     moves.push(move)
   }

@@ -7,8 +7,9 @@ with test_tabs
 
 test "the album opens only after her last word, and adds up the childhood" {
   tab = open_after(:wise, game => game.stage == :last_word)
+  wait(39s)
   expect not tab.is_visible("Looking back")
-  wait(21s)
+  wait(2s)
   tab.click("Look back")
   expect tab.is_focused(css("#album-title"))
 

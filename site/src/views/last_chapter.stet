@@ -7,12 +7,13 @@ import ../rules/game { Stage }
 import ../session
 import ../story/endings
 import ../story/narration
+import ../story/retelling { retelling }
 import ../story/telling { telling }
 
 // How long each stage stays up, which is enough for an unhurried reader.
 pub fn reading_time(stage: Stage) -> Duration {
   match stage {
-    :last_word => 20s
+    :last_word => 40s
     :by_the_phone => 11s
     :settled(turn) if turn.turning() is not none => 15s
     else => 9s
@@ -98,6 +99,7 @@ pub view LastPage() {
       ending = endings.ending_of(@game)
       <h2 id="scene-title" tabindex="-1">{ending.title}</h2>
       <p class="prose">{ending.words}</p>
+      if retelling(@game) is some(lines) { <p class="prose retelling">{lines}</p> }
       if @game.stage == :over {
         <button type="button" class="quietly" on.click={look_back()}>"Look back"</button>
       }

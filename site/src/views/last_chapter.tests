@@ -71,14 +71,17 @@ fn saved_in(tab: BrowserTab) -> Saved {
 }
 
 // Five scenes of two pages each, then the phone, and then her last word.
-const seconds_to_read = [9, 9, 9, 9, 9, 9, 9, 9, 9, 9, 11, 20]
+const seconds_to_read = [9, 9, 9, 9, 9, 9, 9, 9, 9, 9, 11, 40]
 
 test "however you come and go, you get each page's whole time, and her day ends" {
+  set_time_limit(120s)
   var dice = random.new(each(0..8))
   tab = open_after(:quiet, game => game.scene == :sleet)
   moves_at_home = saved_in(tab).moves.size
   var is_watching = true, page = 0, seconds_watched = 0
-  for _ in 0..900 {
+
+  // This parent seldom watches for 40 seconds together, so the last page can take many tries.
+  for _ in 0..4000 {
     if page == seconds_to_read.size { break }
     if dice.below(if is_watching { 12 } else { 4 }) == 0 {
       is_watching = not is_watching
@@ -116,7 +119,7 @@ test "there isn't a single control from the first scene of the chapter to its la
   tab = open_after(:patient, game => game.scene == :exam and game.stage != :deciding)
   expect tab.count(css(any_control)) > 0
   tab.click("Turn the page")
-  always(() => tab.count(css(any_control)) == 0, () => wait(118s))
+  always(() => tab.count(css(any_control)) == 0, () => wait(138s))
   expect tab.texts(css("#scene-title")) == ["She Calls"]
 }
 
@@ -174,11 +177,12 @@ test "each of the six endings can be reached, and isn't given away early" {
   (parent, title, thought) = six_endings[each(0..6)]
   tab = open_after(parent, game => game.stage == :by_the_phone)
   expect tab.texts(css("#scene-title")) == ["Ten at Night"]
-  expect tab.has_text(css(".thinking"), thought) and tab.count(css(".connection, .note")) == 0
+  expect tab.has_text(css(".thinking"), thought)
+    and tab.count(css(".connection, .note, .retelling")) == 0
   is_good_day = parent is :patient | :fashionable | :foolish
   expect tab.has_text(css(".prose"), if is_good_day { "a good day" } else { "went wrong" })
   wait(12s)
-  expect tab.texts(css("#scene-title")) == [title]
+  expect tab.texts(css("#scene-title")) == [title] and tab.count(css(".retelling")) == 1
   expect (tab.count(css(".connection")) == 1) == (parent is :patient | :wise)
   expect (tab.count(css(".note")) == 1) == (parent is :fashionable | :fussing)
 }

@@ -80,7 +80,10 @@ view Card(kind: Kind) {
 }
 
 fn standing(mind: Mind, kind: Kind) -> Str {
-  if mind.advice_on(kind).is_empty() and mind.warning(kind) is none { return "You haven’t advised her" }
+  if mind.advice_on(kind).is_empty() and mind.warning(kind) is none {
+    return "You haven’t advised her"
+  }
+
   if mind.asks_for_help(kind) { return "She asks for your advice" }
   if mind.trust(kind) < 0 { "She has stopped listening" } else { "She listens, but won’t ask" }
 }
