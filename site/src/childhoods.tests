@@ -5,13 +5,67 @@ import test_tabs { BrowserTab, css, wait }
 import ./playing { open_book }
 import ./rules/habits { Habit, Kind }
 import ./rules/plot { Scene, outcome_of }
+import ./story/sayings { saying }
 
-data Standing { wanted_at: Int, crossing: Text? = none, tally: Int = 0, lessons: List<Habit> = [] }
+data Standing {
+  wanted_at: Int,
+  crossing: Text? = none,
+  tally: Int = 0,
+  lessons: List<Habit> = [],
+  warning: Habit? = none,
+  turnings: Int = 0,
+  has_dropped_it: Bool = false,
+}
 
 fn Standing.is_hers(self) -> Bool { @crossing is not none }
 
 fn Standing.holder(self, age: Int) -> Text {
   @crossing else if @wanted_at <= age { "Yours, only just" } else { "Yours until {@wanted_at}" }
+}
+
+// Checks her pick against the warning, and counts the warning if she quotes it.
+fn Standing.judge_warning(edit self, tab: BrowserTab, picked: Habit, advised: Habit?) {
+  is_heeded = @warning is some(habit)
+    and not @lessons.has(habit)
+    and advised != habit
+    and @tally >= 0
+    and not @has_dropped_it
+  is_quoted = tab.texts(css(".thinking")).any(thought => thought.contains("“Don’t"))
+  if is_heeded { expect picked != @warning } else { expect not is_quoted }
+
+  outcome = outcome_of(picked)
+  meaning = tab.texts(css(".for-you")).join(" ")
+  expect meaning.contains("counts for you") == (is_quoted and outcome == :well)
+  expect meaning.contains("counts for nothing") == (is_quoted and outcome == :so_so)
+  expect meaning.contains("counts against you") == (is_quoted and outcome == :badly)
+  if not is_quoted { return }
+
+  @turnings += 1
+  if outcome == :well { @tally += 1 }
+  if outcome == :badly {
+    @tally -= 1
+    @has_dropped_it = true
+  }
+}
+
+// Picks one of the warnings on offer, which are the habits that the story has had so far.
+fn pick_warning(
+  tab: BrowserTab,
+  kind: Kind,
+  now: Scene,
+  lessons: [Habit],
+  edit dice: random.Rng,
+) -> Habit? {
+  var offered = List<Habit>()
+  for habit in Scene.all[..Int(now) + 1].flat_map(scene => scene.options) {
+    if habit.kind == kind and not offered.has(habit) { offered.push(habit) }
+  }
+
+  expect tab.count(css(".saying")) == offered.size and tab.count(css(".felt")) == lessons.size
+  if offered.is_empty() { return none }
+  place = dice.below(offered.size)
+  tab.click(css(".saying small", text: tab.texts(css(".saying small"))[place]))
+  offered[place]
 }
 
 fn expect_cards(tab: BrowserTab, model: [Standing], age: Int) {
@@ -25,6 +79,10 @@ fn expect_cards(tab: BrowserTab, model: [Standing], age: Int) {
     expect (tab.count(css("{card} button")) == 1) == not standing.is_hers()
     expect tab.count(css("{card} .pip")) == standing.lessons.size
     expect tab.count(css("#notes-{kind.name} .lesson")) == standing.lessons.size
+    expect tab.texts(css("{card} q"))
+      == if standing.warning is some(habit) { [saying(habit)] } else { [] }
+    expect tab.count(css("#notes-{kind.name} .turning")) == standing.turnings
+    expect tab.has_text(css("#notes-{kind.name}"), "She has dropped it.") == standing.has_dropped_it
     expect tab.has_text(css(card), "She asks for your advice") == (standing.tally > 0)
     expect tab.has_text(css(card), "She has stopped listening") == (standing.tally < 0)
   }
@@ -62,6 +120,9 @@ fn play_scene(
   picked = tab.texts(css(".decided strong"))[0]
   went_well = tab.texts(css(".outcome")) == ["Went well"]
   went_badly = tab.texts(css(".outcome")) == ["Went badly"]
+  habit = scene.options[labels.find(picked) else panic("she picked something that wasn't offered")]
+  advised = labels.find(label).map(place => scene.options[place])
+  standing.judge_warning(tab, habit, if advises { advised } else { none })
   if chooses {
     expect picked == label
     standing.wanted_at -= 2
@@ -84,16 +145,16 @@ fn play_scene(
     tab.click(css(if steps_in { ".wobble .choose" } else { ".wobble .quietly" }))
   }
 
-  habit = scene.options[labels.find(picked) else panic("she picked something that wasn't offered")]
   is_lesson = not chooses and not steps_in and not standing.lessons.has(habit)
   expect tab.has_text(css(".for-her"), "She learns: ") == is_lesson
   if is_lesson { standing.lessons.push(habit) }
 }
 
-// Each childhood takes a few seconds. Raise the number of seeds for a longer search.
+// Each childhood takes a few seconds, and those from 12 on have warnings. Raise the number of seeds
+// for a longer search.
 test "the page follows the rules through a random childhood, to her call" with test_tabs {
   set_time_limit(120s)
-  seed = each(0..12)
+  seed = each(0..18)
   var dice = random.new(seed)
   var model = [9, 11, 13, 15, 17].map(age => Standing { wanted_at: age })
   tab = open_book()
@@ -105,8 +166,14 @@ test "the page follows the rules through a random childhood, to her call" with t
     }
 
     offered = dice.below(5)
-    if dice.below(6) == 0 and not model[offered].is_hers() {
+    gives_warnings = seed >= 12
+    if dice.below(if gives_warnings { 2 } else { 6 }) == 0 and not model[offered].is_hers() {
       tab.click("Hand over {Kind.all[offered].name}")
+      if gives_warnings {
+        model[offered].warning =
+          pick_warning(tab, Kind.all[offered], scene, model[offered].lessons, edit dice)
+      }
+
       tab.click("Let go")
       model[offered].crossing = "You handed it over at {scene.age}"
     }
@@ -116,7 +183,16 @@ test "the page follows the rules through a random childhood, to her call" with t
     tab.click("Turn the page")
   }
 
-  wait(3m)
+  for place, scene in Scene.all[20..] {
+    while tab.count(css(".options li")) == 0 { wait(3s) }
+    labels = tab.texts(css(".options li"))
+    while tab.count(css(".diary li")) == place { wait(3s) }
+    picked = labels.find(tab.texts(css(".decided strong"))[0]) else panic("that wasn't offered")
+    model[Int(scene.options[0].kind)].judge_warning(tab, scene.options[picked], none)
+  }
+
+  wait(90s)
+  expect tab.count(css(".turned")) == model.sum(standing => standing.turnings)
   trusted = model.count(standing => standing.tally > 0)
   expect tab.texts(css(".figures strong"))[0] == "{trusted} of 5"
   is_hard = tab.texts(css(".diary small")).count(outcome => outcome == "Went badly") >= 2

@@ -1,7 +1,7 @@
 // On a phone the page is several screens long, so you've always scrolled by the time that you
 // press.
 import test_tabs { BrowserTab, css, open_tab, wait }
-import ./playing { open_after }
+import ./playing { open_after, open_with }
 import ./rules/parents { Parent }
 import ./rules/plot { Scene }
 
@@ -70,6 +70,25 @@ test "nothing runs off its card or the screen, from the first chapter to the alb
     tab.resize(width, 640)
     wait(3s)
     for part in ["html", "header", ".words", ".kind", ".entries"] {
+      expect not tab.overflows_horizontally(css(part))
+    }
+  }
+}
+
+test "nor does it with a warning on every card" {
+  set_time_limit(120s)
+  tab = open_with(Parent.quiet.moves_with_warnings([
+    (:socks, :ignoring_weather),
+    (:sandbox, :reaching_out),
+    (:bicycle, :tagging_along),
+    (:skates, :saving_up),
+    (:clubs, :starting_small),
+  ]))
+  tab.set_frame_rate(4)
+  for width in [320, 641, 1057] {
+    tab.resize(width, 640)
+    wait(3s)
+    for part in ["html", ".words", ".kind", ".entries", ".album"] {
       expect not tab.overflows_horizontally(css(part))
     }
   }

@@ -66,6 +66,20 @@ test "a save that has been edited can't take a kind back" {
   expect tab.texts(css(".kind.hers h3")) == ["Clothes"] and tab.is_visible("Stay quiet")
 }
 
+test "nor can it add a warning, change one, or give one against something that she hasn't seen" {
+  tab = open_with([
+    :hand_over_with_warning(:own_style),
+    :hand_over_with_warning(:looking_proper),
+    :hand_over_with_warning(:ignoring_weather),
+    :stay_quiet,
+    :turn_page,
+    :hand_over(:routes),
+    :hand_over_with_warning(:exploring),
+  ])
+  expect tab.texts(css(".kind.hers h3")) == ["Clothes", "Routes"]
+  expect tab.texts(css(".kind q")) == ["Don’t dress to please the grown-ups."]
+}
+
 test "a save that can't be read opens at the cover" {
   tab = open_tab("/")
   tab.store(
