@@ -238,7 +238,8 @@ pub proof fn never_repeats_a_mistake(game: Game, advised: Habit?) {
   claim game.mind.felt(game.scene.options[pick]) != :badly
 }
 
-// She leaves out the option that you warned her against, unless one of these stands in the way.
+// She leaves out the option that you warned her against, and takes the stronger of the other two,
+// unless one of these stands in the way.
 pub proof fn a_warning_rules_its_habit_out(game: Game, advised: Habit?) {
   spec mind = game.mind
   spec kind = game.scene.kind()
@@ -248,7 +249,12 @@ pub proof fn a_warning_rules_its_habit_out(game: Game, advised: Habit?) {
       and advised != habit
       and mind.trust(kind) >= 0
       and not mind.turnings.any(t => t.habit == habit and t.verdict == :misled) {
-    game.scene.options[pick] != habit
+    spec pulls = game.scene.options.map(option => mind.pull(option, advised))
+    game.scene.options[pick] != habit and every other in 0..3 {
+      game.scene.options[other] == habit
+        or pulls[other] < pulls[pick]
+        or (pulls[other] == pulls[pick] and other >= pick)
+    }
   } else {
     pick == mind.favorite(game.scene.options, advised)
   }
@@ -460,6 +466,9 @@ fn Game.leave_to_her(edit self, advised: Pick?) {
 }
 
 fn Game.hand_over_with_warning(edit self, habit: Habit) {
+  proved require not @custody.is_hers(habit.kind) and @scene.has_offered(habit)
+  proved require @stage is not :wobbling(_)
+
   @custody.hand_over(habit.kind, @scene)
   @mind.hear_warning(habit)
 }

@@ -321,3 +321,22 @@ pub proof fn distrusted_advice_is_ignored(mind: Mind, options: Options, advised:
   require every habit in options { mind.trust(habit.kind) < 0 }
   claim mind.decide(options, advised) == Mind { memories: mind.memories }.decide(options, none)
 }
+
+// A warning turns her just when she'd have picked otherwise had you never given it.
+pub proof fn a_warning_gets_only_its_own_credit(mind: Mind, options: Options, advised: Habit?) {
+  spec unwarned = Mind { ..mind, warnings: Map() }.decide(options, advised)
+  claim mind.favorite(options, advised) == unwarned
+  claim (mind.turned_from(options, advised) is none) == (mind.decide(options, advised) == unwarned)
+}
+
+// No warning takes her from something that she has felt, past something that she has felt go well,
+// or into a mistake that she has felt.
+pub proof fn a_warning_never_outweighs_a_memory(mind: Mind, options: Options, advised: Habit?) {
+  spec unwarned = Mind { ..mind, warnings: Map() }.decide(options, advised)
+  spec pick = mind.decide(options, advised)
+  claim if pick != unwarned {
+    mind.felt(options[unwarned]) is none
+      and mind.felt(options[pick]) != :badly
+      and every habit in options { mind.felt(habit) != :well }
+  }
+}
