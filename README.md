@@ -27,14 +27,14 @@ This spoils the game a little.
 - As you hand a kind over you can give her one warning, or none, or back out. It can be against any habit of that kind that a scene has offered so far, this one included. It's never changed, and if she takes the kind first, the chance is gone.
 - The list is in the order that the story offered the habits. It marks those that she has felt, and says nothing of how any turns out.
 - From then on she leaves that habit's option out, and picks between the other two as usual. The warning has no effect if she has felt that habit's result, if you advise that habit in the scene at hand, if your tally in that kind is below zero, or once it has counted against you, which is when she *drops* it.
-- It *turns* her when, with all else the same, she'd have picked that option without it. Only then is it her reason. It may turn her to a habit where your advice once failed.
+- It *turns* her when, with all else the same, she'd have picked that option without it. Only then is it her reason. It may turn her to a habit where your advice once failed, or back to one that she found so-so.
 - Each turn counts in that kind's tally, on her last day too: for you if what she does instead goes well, against you if badly, and for nothing if so-so. Advice in the same scene is judged separately.
 - A warning is never a lesson, and never advice for its habit.
-- It's on her card, in the notebook and on the chart.
+- It's on her card, in the notebook and on the chart. The notebook says "dropped" only of one that has counted against you, and has other words for one that she has felt for herself or isn't listening to.
 
 ### The ending
 
-Each ending tells of one pick of her last day: the first that a warning turned, or else her first mishap if the day was hard, or else her best pick, the earliest among equals. She tells it herself if she calls or writes, and otherwise the book does.
+Each ending tells of one pick of her last day: the first that a warning turned, or else her first mishap if the day was hard, or else her best pick, the earliest among equals. She tells it herself if she calls or writes, and otherwise the book does. That page stays up for 40 seconds, and a result on which she quotes a warning for 15 in place of 9.
 
 ### Tabs and saving
 
@@ -52,31 +52,35 @@ The story never says that something happened earlier in this childhood unless it
 | Earning the drum kit, at 15 | The kit on her wall at 18, and the band at 19 | A bicycle, and laundry |
 | Helping with the rice, at 19 | "how long does rice keep" | Soup |
 
-Her thoughts keep to this too. She says "years ago" only of advice that's at least two years old, and that your advice has let her down only if she took some and it went badly.
+Her thoughts keep to this too. She says "years ago" only of advice that's at least two years old, and that your advice or your warning has let her down only if she went by it and it went badly.
 
 To recall another pick, add it to rules/past.stet, write the second wording, and list it in keepsakes.tests.
 
 ## Limits
 
 - A save that's cut by hand, or reloaded after storage has filled, rewinds the story, so a kind can come back to you. Preventing that would take a server.
-- A save is a list of moves that's replayed by the current rules. One from older rules opens and can be played to its end, but may replay differently, since a move that's no longer allowed is skipped.
+- A save is a list of moves that's replayed by the current rules. One from older rules opens and can be played to its end, but may replay differently, since a move that's no longer allowed is skipped. A version of the page from before warnings can't read a save that has one.
 
 ## What's proved
 
 These hold for every sequence of moves. The claims are in site/src/rules. They stop at the rules' answers: that the page draws those answers is only tested.
 
 - **Each kind belongs to one of you at a time, and none returns.** A kind crosses just when you hand it over, or when a scene opens at the age that she wants it or later. Each choice that you make for her takes two years off that age, and nothing else moves it. Once a kind is hers, you can't choose for her in it or step in.
-- **You can do all that the story offers.** Until the last chapter you can advise her or stay quiet in every decision, whoever holds it, and choose in any that's yours. You can step in just when her own pick is going badly in a kind that's yours, and hand a kind over at any other time.
+- **You can do all that the story offers.** Until the last chapter you can advise her or stay quiet in every decision, whoever holds it, and choose in any that's yours. You can step in just when her own pick is going badly in a kind that's yours, and hand a kind over at any other time, with a warning against any of its habits that a scene has offered or with none.
 - **She gains judgment only where she has felt the result.** She remembers just the habits that she picked herself and wasn't rescued from, as they really turned out and with the age that she was, and forgets none.
-- **Her choices draw only on her own experiences and the advice that she has heard.** Swap the options for any others of which she has felt and heard the same, keep your tally the same and which of them have counted against you, and she picks the one in the same place, so she can't be going by how they will turn out. What counts for or against you does include results that you rescued her from. The advice that she remembers is just the advice that you gave.
+- **Her choices draw only on her own experiences and what she has heard from you.** Swap the options for any others of which she has felt and heard the same, in advice and in warnings, keep your tally the same and which of them have counted against you, and she picks the one in the same place, so she can't be going by how they will turn out. What counts for or against you does include results that you rescued her from. The advice that she remembers is just the advice that you gave.
   - She never repeats a mistake that she has felt, and if she has felt any of the options go well, she takes one of those whatever you say.
   - Short of that, she takes your advice on something untried unless your tally is below zero. Then she chooses as if you had never spoken.
-  - Advice that has counted against you never draws her back to its habit. She takes that habit only if you advise it afresh, or if she would have had you never spoken, and she never gives your old advice for it as her reason. While she's listening, advice in the scene at hand and old advice for other habits still draw her.
-  - If you stay quiet, she does what she was leaning toward. Her stated reason never cites a memory or advice that she doesn't have.
-- **She asks for help according to how your advice turned out.** Each piece of advice counts for you, against you or for nothing exactly as described above, so advising the best option never counts against you, and advising the worst never counts for you. Until the last chapter, she asks before a decision exactly when your tally in that kind is above zero, whoever holds it.
-- **Her ending follows from that.** She calls exactly when she would ask about three kinds or more, and writes when it's one or two. Her day is hard exactly when two or more of its choices went badly.
+  - Advice that has counted against you never draws her back to its habit. She takes that habit only if you advise it afresh, or if she would have had you never spoken, or if a warning turns her and it's the best of what's left by her memories alone. She never gives your old advice for it as her reason. While she's listening, advice in the scene at hand still draws her, and so does old advice for any other habit that a warning doesn't rule out.
+  - If you stay quiet, she does what she was leaning toward. Her stated reason never cites a memory, advice or a warning that she doesn't have.
+- **A kind carries one warning at most, given only as you hand it over, and never changed.** The list to pick from has just the warnings that the rules allow. Its order is only tested.
+  - She leaves the warned option out and takes the stronger of the other two, except in the four cases above. In those she picks as if you hadn't warned her.
+  - It's her reason just when she'd have picked otherwise without it. Just then it's counted, once, by how her pick went.
+  - **It never outweighs what she has felt.** It never takes her from a habit that she has felt, past one that she has felt go well, or into a mistake that she has felt. Giving it adds nothing to her lessons or to the advice that she remembers, and nor does avoiding its habit teach her about that habit.
+- **She asks for help according to how your advice turned out.** Each piece of advice counts for you, against you or for nothing exactly as described above, so advising the best option never counts against you, and advising the worst never counts for you. Until the last chapter, she asks before a decision exactly when your tally in that kind, from advice and its warning together, is above zero, whoever holds it.
+- **Her ending follows from that.** She calls exactly when she would ask about three kinds or more, and writes when it's one or two. Her day is hard exactly when two or more of its choices went badly. The pick that the ending tells of is the one described above. The words for it are only tested.
 - **Every game ends.** Until the end some move is always allowed, each move brings the end nearer, and no scene is skipped. In the last chapter the rules accept only the clock's move, and before it they never do.
-- **Any list of moves can be replayed,** even one that was edited by hand, without a panic. Adding moves to it never takes back a kind or a lesson.
+- **Any list of moves can be replayed,** even one that was edited by hand, without a panic. Adding moves to it never takes back a kind or a lesson, or changes the warning of a kind that's hers.
 - Every scene has an option that goes well, one that's so-so and one that goes badly.
 
 The claims take the tables in habits.stet and plot.stet as given: the five ages, the scenes, and how each habit turns out.
@@ -91,25 +95,25 @@ The compiler also checks, by two lines in package.stet, that game.stet is the on
 
 ## What's only tested
 
-- All that the page shows: the shrinking menu, the sliding cards, her questions and thoughts, the notebook, the chart and its figures, and that the last chapter draws no controls, even when saving fails. Twelve random childhoods are played on the page beside a plain model of the rules.
+- All that the page shows: the shrinking menu, the list of warnings, the sliding cards, her questions and thoughts, the notebook, the chart and its figures, and that the last chapter draws no controls, even when saving fails. Eighteen random childhoods, six of them with warnings, are played on the page beside a plain model of the rules.
 - That the last chapter's clock makes its moves and waits for you, and that all six endings can be reached.
-- The five ages, and how she weighs a so-so memory.
-- That the story and her thoughts recall only what happened, in 300 random childhoods. The tests look for a list of words and shapes, so a new reference to an earlier pick is caught only if it uses one of those.
-- That each option's label and each lesson belong to the right habit, each result to its own option or rescue, and each thing that she says as a kind crosses to that kind and the way that it crossed.
+- The five ages, and how she weighs a so-so memory. Her picks and your tally are compared with a plain model in 1,000 random childhoods, half of them with warnings.
+- That the story and her thoughts recall only what happened, in 600 random childhoods, half of them with warnings. The tests look for a list of words and shapes, so a new reference to an earlier pick is caught only if it uses one of those.
+- That each option's label, each lesson and each warning belong to the right habit, each result and each retelling in an ending to its own option or rescue, and each thing that she says as a kind crosses to that kind and the way that it crossed.
 - That each scene has its own picture, with its options in the order of their words. The test knows each option's drawing by one shape in it.
-- That the page fits a phone, and opens each scene at its top.
+- That the page fits a phone, and opens each scene at its top, and that a warning can be given by keyboard.
 - Saving: reloads, two tabs, a tab that has missed a save, double clicks, a save from older rules, and storage that's full, damaged or edited.
 
-Nothing checks how the illustrations look, or that the rest of the prose suits its scene, such as its opening lines or her question. Those were checked by eye.
+Nothing checks how the illustrations look, that every warning sounds equally sensible, or that the rest of the prose suits its scene, such as its opening lines or her question. Those were checked by eye.
 
 ## The code
 
 | In site/src | What it has |
 |-|-|
-| rules/ | Her mind, who holds what, the plot, the moves and the picks that are recalled, with no vars or views |
+| rules/ | Her mind, who holds what, the plot, the moves, the warnings on offer and the picks that are recalled, with no vars or views |
 | story/ | The words |
 | art/ | The pictures, all SVG. Their colors are in site/paints.css |
 | views/ | The parts of the page |
 | session.stet | The saved childhood |
 
-The page uses Stet's look, icons, dialogs and tooltips. It leaves out toasts for the news that a kind has changed hands, since that should stay up for the whole scene and survive a reload. It's always light, as a printed book is.
+The page uses Stet's look, icons, dialogs and tooltips. It leaves out toasts for the news that a kind has changed hands, since that should stay up for the whole scene and survive a reload. The warnings are the browser's own radio buttons, since there are seven choices at most and you should see them all. It's always light, as a printed book is.
