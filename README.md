@@ -2,7 +2,7 @@
 
 A picture book about raising a daughter, in which the choices run out. It has 25 illustrated scenes, from her socks at three to a day on her own at nineteen, and takes about a quarter of an hour.
 
-In each scene you can **choose for her**, **advise her** or **stay quiet**. If her own choice goes badly while that kind of decision is still yours, you can step in or let her feel it. The five kinds (clothes, friends, routes, money and time) slide from your side of the page to hers, when you hand them over or when she takes them. If you hand one over in time, you can send a **warning** with it. The last chapter has no buttons. You watch her day, and she decides whether to call home. There are six endings, and afterward a chart of the whole childhood. Your place is kept in the browser.
+In each scene you can **choose for her**, **advise her** or **stay quiet**. If her own choice goes badly while that kind of decision is still yours, you can step in or let her feel it. The five kinds (clothes, friends, routes, money and time) slide from your side of the page to hers, when you hand them over or when she takes them. If you hand one over in time, you can send a **warning** with it. If your thumb slips, you can **take that back**. The last chapter has no buttons. You watch her day, and she decides whether to call home. There are six endings, and afterward a chart of the whole childhood. Your place is kept in the browser.
 
     stet run --watch    # serves it at http://127.0.0.1:8080
     stet prove          # proves the claims
@@ -10,6 +10,10 @@ In each scene you can **choose for her**, **advise her** or **stay quiet**. If h
     stet release        # writes the site to site/dist
 
 It's written in Stet, whose pages are experimental. It has only been tried in Chromium.
+
+## A question for the owner
+
+Should "Take that back" undo a move on which a kind became hers? "A slip of the thumb" asks to take back the last move, but SPEC.md says that no kind returns once she has claimed it, and the ticket doesn't lift that rule. So the rule stands: a handover can't be taken back, and nor can a turn of the page on which she takes a kind.
 
 ## How she works
 
@@ -31,6 +35,14 @@ This spoils the game a little.
 - Each turn counts in that kind's tally, on her last day too: for you if what she does instead goes well, against you if badly, and for nothing if so-so. Advice in the same scene is judged separately.
 - A warning is never a lesson, and never advice for its habit.
 - It's on her card, in the notebook and on the chart. The notebook says "dropped" only of one that has counted against you, and has other words for one that she has felt for herself or isn't listening to.
+
+### Taking a move back
+
+- "Take that back" undoes your last move, without asking: choosing, advising, staying quiet, stepping in, letting her feel it or turning the page. She's then just as if you had never made it.
+- It never goes back two moves in a row. Once used, it's gone until you make another move, in every tab and after a reload.
+- It never brings a kind back. It isn't shown after a handover, or after a turn of the page on which she takes a kind, and the move before either is then out of reach too.
+- There's none in the last chapter or after it, so the turn of the page into that chapter is final.
+- The last move of a childhood that was saved before there was such a button can be taken back too, unless today's rules skip that move.
 
 ### The ending
 
