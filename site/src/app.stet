@@ -13,8 +13,8 @@ import ./views/sides { Sides, Tokens }
 // No childhood is thrown away without a yes.
 claim before session.forget() { dialog.confirm returned true }
 
-// Nothing else writes to the save, so no undo can be slipped in to take a kind back.
-claim never uses Storage.set except [session.begin, session.play, session.forget]
+// Nothing else writes to the save, so no other undo can be slipped in to take a kind back.
+claim never uses Storage.set except [session.begin, session.play, session.take_back, session.forget]
 
 view Page() {
   <div id="top" class="book">

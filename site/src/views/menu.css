@@ -44,7 +44,15 @@
 .quiet { display: flex; align-items: center; justify-content: space-between; gap: 1rem }
 .quiet button { flex: none }
 
+/* This sits on the picture's lower edge and takes no room, so a short window still shows the menu. */
+.second-thought { display: flex; align-items: center; justify-content: end; height: 0; padding-inline: 1rem }
+.second-thought button { position: relative; min-height: 1.9rem; padding: 0 .6rem; gap: .3rem; background: var(--paper); color: var(--faint-ink); font-size: .82rem }
+.second-thought button:hover { background: var(--desk); color: var(--ink) }
+
 @media (max-width: 40rem) {
+  /* A phone's picture is too small to cover, and a thumb needs more to aim at. */
+  .second-thought { height: auto; margin-bottom: -1rem; padding-inline: .4rem }
+  .second-thought button { min-height: 2.75rem; outline-offset: -3px }
   .options { grid-template-columns: 1fr }
   .quiet { flex-direction: column; align-items: stretch; gap: .5rem }
 }

@@ -18,8 +18,28 @@ pub view MoveButton(move: Move, children: view(), ...button) {
 
 fn play_and_read_on(move: Move) {
   session.play(move)
-  Window.focus(if session.game.stage == :deciding { "scene-title" } else { "result" })
+  focus_on_story()
   if move == :turn_page { Window.scroll_to("top") }
+}
+
+// The focus never lands on a button, so a second Enter presses nothing.
+fn focus_on_story() {
+  Window.focus(if session.game.stage == :deciding { "scene-title" } else { "result" })
+}
+
+pub view TakeBack() {
+  if session.can_take_back {
+    <div class="second-thought">
+      <button id="take-back" type="button" class="ghost" on.click={take_back()}>
+        <Icon name={icons.undo_2}/>"Take that back"
+      </button>
+    </div>
+  }
+}
+
+fn take_back() {
+  session.take_back()
+  focus_on_story()
 }
 
 pub view Menu() {

@@ -7,7 +7,7 @@ import ../session
 import ../story/narration
 import ../story/telling { telling }
 import ./last_chapter { Onlooker, Timekeeper }
-import ./menu { Menu, MoveButton }
+import ./menu { Menu, MoveButton, TakeBack }
 
 pub view ScenePage() {
   live scene = session.game.scene
@@ -15,6 +15,7 @@ pub view ScenePage() {
   <Picture key={@scene} game={session.game} description={narration.caption(session.game)}/>
   <News/>
   if session.game.allows(:time_passes) { <Timekeeper/> }
+  <TakeBack/>
   <div class="words" aria-live={if session.game.is_last_chapter() { "polite" } else { "off" }}>
     <hgroup>
       <h2 id="scene-title" tabindex="-1">{telling(@scene, session.past).title}</h2>
