@@ -19,7 +19,11 @@ pub view MoveButton(move: Move, children: view(), ...button) {
 fn play_and_read_on(move: Move) {
   session.play(move)
   focus_on_story()
-  if move == :turn_page { Window.scroll_to("top") }
+  if move == :turn_page {
+    Window.scroll_to("top")
+  } else if session.can_take_back {
+    Window.scroll_into_view("take-back")
+  }
 }
 
 // The focus never lands on a button, so a second Enter presses nothing.

@@ -1,0 +1,128 @@
+// Reaching "Take that back" by thumb and by keyboard, and never by accident.
+import test_tabs { BoundingBox, BrowserTab, css, wait }
+import ./playing { open_book }
+
+with test_tabs
+
+const take_back = "Take that back"
+
+// Scrolls until the target's middle is this far down the window.
+fn scroll_until(tab: BrowserTab, target: Str, y: F64) {
+  box = tab.bounding_box(target)
+  tab.scroll_by(css(".book"), 0.0, box.y + box.height / 2.0 - y)
+  wait(1s)
+}
+
+const phones: List<(Int, Int)> = [(320, 568), (390, 800), (640, 360), (844, 390)]
+
+test "it's in view with the result, however far you had scrolled to decide" {
+  set_time_limit(120s)
+  (width, height) = phones[each(0..phones.size)]
+  tab = open_book()
+  tab.set_frame_rate(4)
+  tab.resize(width, height)
+  for move in [
+    "Stay quiet",
+    "Produce the spare pair",
+    "Turn the page",
+    "Advise: The sidewalk, as usual",
+  ] {
+    scroll_until(tab, move, 60.0)
+    tab.tap(move)
+    wait(2s)
+
+    // A new page opens at its picture, which fills a phone that's on its side.
+    if move == "Turn the page" and width > height { continue }
+    box = tab.bounding_box(take_back)
+    expect box.y > -1.0 and box.y + box.height <= F64(height)
+    expect box.x >= 0.0 and box.x + box.width <= F64(width)
+    expect box.height >= if width <= 640 { 44.0 } else { 30.0 }
+    if move != "Turn the page" {
+      expect 0.0 <= tab.bounding_box(css("#result .decided")).y < F64(height - 40)
+    }
+  }
+}
+
+// A point of the window, which stays where it is while the page scrolls and changes beneath it.
+data Spot { x: F64, y: F64 }
+
+fn middle_of(tab: BrowserTab, target: Str) -> Spot {
+  box = tab.bounding_box(target)
+  Spot { x: box.x + box.width / 2.0, y: box.y + box.height / 2.0 }
+}
+
+fn Spot.is_on(self, tab: BrowserTab, target: Str) -> Bool {
+  tab.bounding_box(target).overlaps(BoundingBox { x: @x, y: @y, width: 1.0, height: 1.0 })
+}
+
+fn Spot.tap(self, tab: BrowserTab) {
+  page = tab.bounding_box(css("body"))
+  tab.finger_down(css("body"), @x - page.x, @y - page.y)
+  tab.finger_up()
+}
+
+// A thumb never comes down twice in quite the same place.
+fn Spot.nearby(self) -> Spot { Spot { x: @x + 9.0, y: @y + 7.0 } }
+
+test "a double tap on another button doesn't land on it, even where it comes under your thumb" {
+  pause = each(50ms, 400ms)
+  tab = open_book()
+  tab.resize(360, 640)
+  tab.click("Advise: Two odd wool socks")
+  tab.scroll_by(css(".book"), 0.0, -2000.0)
+  wait(1s)
+  place = middle_of(tab, take_back)
+  scroll_until(tab, "Turn the page", place.y)
+  place.tap(tab)
+  wait(pause)
+  expect place.nearby().is_on(tab, take_back)
+  place.nearby().tap(tab)
+  expect tab.texts(css("#scene-title")) == ["Three Ways to the Park"]
+
+  wait(1s)
+  place.tap(tab)
+  expect tab.texts(css("#scene-title")) == ["The Sock Drawer"]
+}
+
+test "a double tap on it makes no new move, even where one comes under your thumb" {
+  pause = each(50ms, 400ms)
+  tab = open_book()
+  tab.resize(844, 300)
+  for move in ["Advise: Two odd wool socks", "Turn the page"] {
+    tab.click(move)
+    wait(1s)
+  }
+
+  // From the foot of the window, the page has to scroll to show the result again.
+  scroll_until(tab, take_back, 255.0)
+  place = middle_of(tab, take_back)
+  place.tap(tab)
+  wait(pause)
+  expect place.nearby().is_on(tab, "Turn the page")
+  place.nearby().tap(tab)
+  expect tab.texts(css("#scene-title")) == ["The Sock Drawer"] and not tab.is_visible(take_back)
+
+  wait(1s)
+  place.nearby().tap(tab)
+  expect tab.texts(css("#scene-title")) == ["Three Ways to the Park"]
+}
+
+test "it works by keyboard, and a second press makes no new move" {
+  key = each("enter", "space")
+  tab = open_book()
+  tab.resize(1280, 800)
+  tab.press_in("Stay quiet", key)
+  tab.press("shift+tab")
+  expect tab.is_focused(take_back)
+  for _ in 0..2 { tab.press(key) }
+  expect tab.is_focused(css("#scene-title")) and tab.is_visible("Stay quiet")
+
+  for move in ["Advise: Two odd wool socks", "Turn the page"] {
+    tab.press_in(move, key)
+    tab.press(key)
+  }
+
+  tab.press("shift+tab")
+  for _ in 0..2 { tab.press(key) }
+  expect tab.is_focused(css("#result")) and tab.texts(css("#scene-title")) == ["The Sock Drawer"]
+}
