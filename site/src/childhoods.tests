@@ -88,11 +88,22 @@ fn expect_cards(tab: BrowserTab, model: [Standing], age: Int) {
   }
 }
 
+// Presses one of these buttons and takes that back, which the model needn't even hear of.
+fn slip(tab: BrowserTab, buttons: [Text], edit dice: random.Rng) {
+  before = tab.screen().replace("[Take that back] ", "")
+  tab.click(buttons[dice.below(buttons.size)])
+  if dice.below(4) == 0 { tab.reload() }
+  tab.click("Take that back")
+  if dice.below(4) == 0 { tab.reload() }
+  expect tab.screen() == before
+}
+
 // A parent with no skill points anywhere, and one with a skill of 2 always to the best option.
 fn play_scene(
   tab: BrowserTab,
   scene: Scene,
   skill: Int,
+  has_slips: Bool,
   edit standing: Standing,
   edit dice: random.Rng,
 ) {
@@ -101,6 +112,12 @@ fn play_scene(
   expect tab.count(css(".options .advise")) == 3
 
   labels = tab.texts(css(".option strong"))
+  if has_slips {
+    var buttons = labels.map(option => "Advise: {option}") + ["Stay quiet"]
+    if not standing.is_hers() { buttons += labels.map(option => "Choose for her: {option}") }
+    for _ in 0..dice.below(3) { slip(tab, buttons, edit dice) }
+  }
+
   leaning = tab.texts(css(".leaning strong"))[0]
   best =
     scene.options.find_where(option => outcome_of(option) == :well) else panic("none goes well")
@@ -142,6 +159,10 @@ fn play_scene(
   expect tab.count(css(".wobble button")) == if can_step_in { 2 } else { 0 }
   steps_in = can_step_in and dice.below(2) == 0
   if can_step_in {
+    if has_slips {
+      slip(tab, [css(".wobble .choose"), css(".wobble .quietly")], edit dice)
+    }
+
     tab.click(css(if steps_in { ".wobble .choose" } else { ".wobble .quietly" }))
   }
 
@@ -150,15 +171,17 @@ fn play_scene(
   if is_lesson { standing.lessons.push(habit) }
 }
 
-// Each childhood takes a few seconds, and those from 12 on have warnings. Raise the number of seeds
-// for a longer search.
+// Each childhood takes a few seconds. Those from 12 on have warnings, and from 18 on slips too.
+// Raise the number of seeds for a longer search.
 test "the page follows the rules through a random childhood, to her call" with test_tabs {
   set_time_limit(120s)
-  seed = each(0..18)
+  seed = each(0..21)
+  has_slips = seed >= 18
   var dice = random.new(seed)
   var model = [9, 11, 13, 15, 17].map(age => Standing { wanted_at: age })
   tab = open_book()
   for scene in Scene.all[..20] {
+    kinds_she_had = model.count(standing => standing.is_hers())
     for edit standing in model {
       if not standing.is_hers() and standing.wanted_at <= scene.age {
         standing.crossing = "She took it at {scene.age}"
@@ -178,8 +201,15 @@ test "the page follows the rules through a random childhood, to her call" with t
       model[offered].crossing = "You handed it over at {scene.age}"
     }
 
-    play_scene(tab, scene, seed % 3, edit model[Int(scene.options[0].kind)], edit dice)
+    has_none_crossed = model.count(standing => standing.is_hers()) == kinds_she_had
+    expect tab.is_visible("Take that back") == (scene != :socks and has_none_crossed)
+    play_scene(tab, scene, seed % 3, has_slips, edit model[Int(scene.options[0].kind)], edit dice)
     expect_cards(tab, model, scene.age)
+    expect tab.is_visible("Take that back")
+    next = Scene.all[Int(scene) + 1]
+    is_final = next == :sleet
+      or model.any(standing => not standing.is_hers() and standing.wanted_at <= next.age)
+    if has_slips and not is_final { slip(tab, ["Turn the page"], edit dice) }
     tab.click("Turn the page")
   }
 

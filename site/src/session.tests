@@ -24,6 +24,31 @@ test "two tabs raise the same daughter" {
   expect one.texts(css("#scene-title")) == ["Three Ways to the Park"]
 }
 
+test "two tabs share one step back" {
+  one = open_book()
+  other = open_tab("/")
+  one.click("Stay quiet")
+  one.click("Produce the spare pair")
+  expect one.is_visible("Take that back")
+  one.click("Start over")
+  other.click("Take that back")
+  expect not one.is_visible("Keep it") and not one.is_visible("Take that back")
+  one.click("Stay close, and let her feel it")
+  expect other.is_visible("Take that back")
+}
+
+test "a save from before there was a way back has one step back, like any other" {
+  tab = open_tab("/")
+  tab.store(
+    :local,
+    "childhood",
+    `{"daughter":{"name":"Jo","coloring":"tan"},"moves":["stay_quiet","step_in"]}`,
+  )
+  tab.reload()
+  tab.click("Take that back")
+  expect tab.is_visible("Produce the spare pair") and not tab.is_visible("Take that back")
+}
+
 test "the offer of a kind is withdrawn if she takes it meanwhile, and you can be asked again" {
   one = open_after(:quiet, game => game.scene == :volcano)
   other = open_tab("/")
@@ -119,6 +144,15 @@ test "the story goes on when the browser can't save" {
   stay_quiet_until(tab, "The Sandbox")
   expect tab.count(css(".lesson")) == 2
   expect tab.screen().contains("couldn't be saved") and tab.is_visible("Dismiss")
+}
+
+test "a move can be taken back, and only one, when the browser can't save" {
+  tab = open_book()
+  tab.click("Stay quiet")
+  tab.set_storage_full(true)
+  tab.click("Produce the spare pair")
+  tab.click("Take that back")
+  expect tab.is_visible("Produce the spare pair") and not tab.is_visible("Take that back")
 }
 
 test "you can start over when storage has filled up partway through" {

@@ -12,6 +12,7 @@ table Deed      | presses: List<Text> {
   beginning     | ["Take hold of the seat"]
   advising      | ["Advise: Go and meet the snail"]
   handing_over  | ["Hand over money", "Let go"]
+  taking_back   | ["Take that back"]
   starting_over | ["Start over", "Forget it, and start over"]
   raising_again | ["Raise another", "Forget it, and start over"]
 }
@@ -20,13 +21,19 @@ fn Deed.is_offered(self, game: Game) -> Bool {
   if self == :raising_again { game.stage == :over } else { game.scene == :sandbox }
 }
 
-type OtherTab = forgot_her | began_again | played_on
+type OtherTab = forgot_her | began_again | played_on | went_back | played_and_went_back
 
 fn OtherTab.leaves(self, shown: Saved) -> Saved {
   match self {
     :forgot_her => Saved {}
     :began_again => Saved { ..shown, daughter: Daughter { name: "Jo", coloring: :fair } }
     :played_on => Saved { ..shown, moves: shown.moves + [:hand_over(:time)] }
+    :went_back => Saved {
+      ..shown,
+      moves: shown.moves[..shown.moves.size - 1],
+      has_just_gone_back: true,
+    }
+    :played_and_went_back => Saved { ..shown, has_just_gone_back: true }
   }
 }
 
