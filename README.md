@@ -70,12 +70,12 @@ To recall another pick, add it to rules/past.stet, write the second wording, and
 
 ## Limits
 
-- A save that's cut by hand, or reloaded after storage has filled, rewinds the story, so a kind can come back to you. Preventing that would take a server.
-- A save is a list of moves that's replayed by the current rules. One from older rules opens and can be played to its end, but may replay differently, since a move that's no longer allowed is skipped. A version of the page from before warnings can't read a save that has one.
+- A save that's cut by hand, or reloaded after storage has filled, rewinds the story, so a kind can come back to you, and the last move that was saved can be taken back. Preventing that would take a server.
+- A save is a list of moves that's replayed by the current rules. One from older rules opens and can be played to its end, but may replay differently, since a move that's no longer allowed is skipped. A version of the page from before warnings can't read a save that has one. One from before "Take that back" reads every save, but drops the note that you've just gone back.
 
 ## What's proved
 
-These hold for every sequence of moves. The claims are in site/src/rules. They stop at the rules' answers: that the page draws those answers is only tested.
+These hold for every sequence of moves. One that you take back is dropped from the sequence, with any lesson or advice in it. The claims are in site/src/rules. They stop at the rules' answers: that the page draws those answers is only tested.
 
 - **Each kind belongs to one of you at a time, and none returns.** A kind crosses just when you hand it over, or when a scene opens at the age that she wants it or later. Each choice that you make for her takes two years off that age, and nothing else moves it. Once a kind is hers, you can't choose for her in it or step in.
 - **You can do all that the story offers.** Until the last chapter you can advise her or stay quiet in every decision, whoever holds it, and choose in any that's yours. You can step in just when her own pick is going badly in a kind that's yours, and hand a kind over at any other time, with a warning against any of its habits that a scene has offered or with none.
@@ -93,27 +93,31 @@ These hold for every sequence of moves. The claims are in site/src/rules. They s
 - **Her ending follows from that.** She calls exactly when she would ask about three kinds or more, and writes when it's one or two. Her day is hard exactly when two or more of its choices went badly. The pick that the ending tells of is the one described above. The words for it are only tested.
 - **Every game ends.** Until the end some move is always allowed, each move brings the end nearer, and no scene is skipped. In the last chapter the rules accept only the clock's move, and before it they never do.
 - **Any list of moves can be replayed,** even one that was edited by hand, without a panic. Adding moves to it never takes back a kind or a lesson, or changes the warning of a kind that's hers.
+- **Undoing a move never brings a kind back,** or changes how it crossed or its warning. The last move can be undone just when the rules allowed it, it wasn't a handover or a turn of the page on which she took a kind, and she hasn't reached the last chapter.
 - Every scene has an option that goes well, one that's so-so and one that goes badly.
 
 The claims take the tables in habits.stet and plot.stet as given: the five ages, the scenes, and how each habit turns out.
 
-Three more are about saving, in site/src/app.stet and session.stet. The first two rely on Stet's experimental model of a page.
+Five more are about saving, in site/src/app.stet and session.stet. The first two rely on Stet's experimental model of a page.
 
 - The page only calls the function that forgets a childhood after you've said yes to a question. That it was the right question, about the same childhood, is only tested.
-- Only beginning, playing and forgetting write to the save.
-- Beginning never replaces a childhood, a move is only ever added to the end of the save that it was made against, and forgetting only erases the save that was on the page. That's proved of the three functions that edit a save. That the page gives them the right save, and stores what they return, is only tested.
+- Only beginning, playing, taking back and forgetting write to the save.
+- Beginning never replaces a childhood, a move is only ever added to the end of the save that it was made against, and taking back and forgetting only touch the save that was on the page. That's proved of the four functions that edit a save. That the page gives them the right save, and stores what they return, is only tested.
+- **Once a move is taken back, she's just as if you had never made it.** The save has the same daughter and the same moves as before, and so the same game.
+- **You can never go back two moves in a row.** Taking back drops one move, and then does nothing until another is added, after which it works again. That this outlasts a reload, and that the button shows just when it would work, is only tested.
 
 The compiler also checks, by two lines in package.stet, that game.stet is the only file to ask the plot directly how a habit turns out, and that only questions.stet asks you to confirm anything. No rule is left to a check at run time, except that a save which can't be read opens at the cover.
 
 ## What's only tested
 
-- All that the page shows: the shrinking menu, the list of warnings, the sliding cards, her questions and thoughts, the notebook, the chart and its figures, and that the last chapter draws no controls, even when saving fails. Eighteen random childhoods, six of them with warnings, are played on the page beside a plain model of the rules.
+- All that the page shows: the shrinking menu, the list of warnings, the sliding cards, her questions and thoughts, the notebook, the chart and its figures, and that the last chapter draws no controls, even when saving fails. Twenty-one random childhoods, nine of them with warnings and three of those with moves taken back, are played on the page beside a plain model of the rules.
 - That the last chapter's clock makes its moves and waits for you, and that all six endings can be reached.
 - The five ages, and how she weighs a so-so memory. Her picks and your tally are compared with a plain model in 1,000 random childhoods, half of them with warnings.
 - That the story and her thoughts recall only what happened, in 600 random childhoods, half of them with warnings. The tests look for a list of words and shapes, so a new reference to an earlier pick is caught only if it uses one of those.
 - That each option's label, each lesson and each warning belong to the right habit, each result and each retelling in an ending to its own option or rescue, and each thing that she says as a kind crosses to that kind and the way that it crossed.
 - That each scene has its own picture, with its options in the order of their words. The test knows each option's drawing by one shape in it.
 - That the page fits a phone, and opens each scene at its top, and that a warning can be given by keyboard.
+- That "Take that back" puts the page back as it was, is in view on a phone after a decision, and works by keyboard, and that a double tap neither lands on it nor goes through it. Stet itself drops the second tap, for half a second.
 - Saving: reloads, two tabs, a tab that has missed a save, double clicks, a save from older rules, and storage that's full, damaged or edited.
 
 Nothing checks how the illustrations look, that every warning sounds equally sensible, or that the rest of the prose suits its scene, such as its opening lines or her question. Those were checked by eye.
@@ -122,10 +126,10 @@ Nothing checks how the illustrations look, that every warning sounds equally sen
 
 | In site/src | What it has |
 |-|-|
-| rules/ | Her mind, who holds what, the plot, the moves, the warnings on offer and the picks that are recalled, with no vars or views |
+| rules/ | Her mind, who holds what, the plot, the moves and which can be undone, the warnings on offer and the picks that are recalled, with no vars or views |
 | story/ | The words |
 | art/ | The pictures, all SVG. Their colors are in site/paints.css |
 | views/ | The parts of the page |
 | session.stet | The saved childhood |
 
-The page uses Stet's look, icons, dialogs and tooltips. It leaves out toasts for the news that a kind has changed hands, since that should stay up for the whole scene and survive a reload. The warnings are the browser's own radio buttons, since there are seven choices at most and you should see them all. It's always light, as a printed book is.
+The page uses Stet's look, icons, dialogs and tooltips. It leaves out toasts for the news that a kind has changed hands, since that should stay up for the whole scene and survive a reload, and for "Take that back", which has to wait until your next move and survive a reload too. The warnings are the browser's own radio buttons, since there are seven choices at most and you should see them all. It's always light, as a printed book is.
