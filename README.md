@@ -75,38 +75,39 @@ To recall another pick, add it to rules/past.stet, write the second wording, and
 
 ## What's proved
 
-These hold for every sequence of moves. One that you take back is dropped from the sequence, with any lesson or advice in it. The claims are in site/src/rules. They stop at the rules' answers: that the page draws those answers is only tested.
+These rules are proved for every sequence of moves, in site/src/rules. A move that you take back is dropped from the sequence. The proofs stop at the rules' answers: that the page draws those answers, and finds the right words for them, is only tested. They take the five ages, the scenes and how each habit turns out as given, and they don't cover a save that rewinds (see Limits).
 
-- **Each kind belongs to one of you at a time, and none returns.** A kind crosses just when you hand it over, or when a scene opens at the age that she wants it or later. Each choice that you make for her takes two years off that age, and nothing else moves it. Once a kind is hers, you can't choose for her in it or step in.
-- **You can do all that the story offers.** Until the last chapter you can advise her or stay quiet in every decision, whoever holds it, and choose in any that's yours. You can step in just when her own pick is going badly in a kind that's yours, and hand a kind over at any other time, with a warning against any of its habits that a scene has offered or with none.
-- **She gains judgment only where she has felt the result.** She remembers just the habits that she picked herself and wasn't rescued from, as they really turned out and with the age that she was, and forgets none.
-- **Her choices draw only on her own experiences and what she has heard from you.** Swap the options for any others of which she has felt and heard the same, in advice and in warnings, keep your tally the same and which of them have counted against you, and she picks the one in the same place, so she can't be going by how they will turn out. What counts for or against you does include results that you rescued her from. The advice that she remembers is just the advice that you gave.
-  - She never repeats a mistake that she has felt, and if she has felt any of the options go well, she takes one of those whatever you say.
-  - Short of that, she takes your advice on something untried unless your tally is below zero. Then she chooses as if you had never spoken.
-  - Advice that has counted against you never draws her back to its habit. She takes that habit only if you advise it afresh, or if she would have had you never spoken, or if a warning turns her and it's the best of what's left by her memories alone. She never gives your old advice for it as her reason. While she's listening, advice in the scene at hand still draws her, and so does old advice for any other habit that a warning doesn't rule out.
-  - If you stay quiet, she does what she was leaning toward. Her stated reason never cites a memory, advice or a warning that she doesn't have.
-- **A kind carries one warning at most, given only as you hand it over, and never changed.** The list to pick from has just the warnings that the rules allow. Its order is only tested.
-  - She leaves the warned option out and takes the stronger of the other two, except in the four cases above. In those she picks as if you hadn't warned her.
-  - It's her reason just when she'd have picked otherwise without it. Just then it's counted, once, by how her pick went.
-  - **It never outweighs what she has felt.** It never takes her from a habit that she has felt, past one that she has felt go well, or into a mistake that she has felt. Giving it adds nothing to her lessons or to the advice that she remembers, and nor does avoiding its habit teach her about that habit.
-- **She asks for help according to how your advice turned out.** Each piece of advice counts for you, against you or for nothing exactly as described above, so advising the best option never counts against you, and advising the worst never counts for you. Until the last chapter, she asks before a decision exactly when your tally in that kind, from advice and its warning together, is above zero, whoever holds it.
-- **Her ending follows from that.** She calls exactly when she would ask about three kinds or more, and writes when it's one or two. Her day is hard exactly when two or more of its choices went badly. The pick that the ending tells of is the one described above. The words for it are only tested.
-- **Every game ends.** Until the end some move is always allowed, each move brings the end nearer, and no scene is skipped. In the last chapter the rules accept only the clock's move, and before it they never do.
-- **Any list of moves can be replayed,** even one that was edited by hand, without a panic. Adding moves to it never takes back a kind or a lesson, or changes the warning of a kind that's hers.
-- **Undoing a move never brings a kind back,** or changes how it crossed or its warning. The last move can be undone just when the rules allowed it, it wasn't a handover or a turn of the page on which she took a kind, and she hasn't reached the last chapter.
+- **Each kind belongs to one of you at a time, and none returns.** It becomes hers just when you hand it over, or a scene opens and she has reached the age at which she wants it. Each choice that you make for her takes two years off that age, and nothing else moves it. Once it's hers, you can't choose for her in it or step in.
+- **You can do all that the story offers.** Until the last chapter you can advise her or stay quiet in every decision, and choose in any that's yours. You can step in just when her own pick is going badly in a kind that's yours. At any other time you can hand a kind over, with or without a warning.
+- **She gains judgment only where she has felt the result.** She remembers just the habits that she picked herself and wasn't rescued from, with how they turned out and how old she was. She forgets none.
+- **Her choices draw only on her own experiences and what she has heard from you.** She can't see how an option will turn out. She goes by what she has felt, the advice and warnings that you really gave, and how those have counted. Advice counts even if you rescued her from its result.
+  - She never repeats a mistake that she has felt. If she has felt one of the options go well, she takes it whatever you say.
+  - Short of that, she takes your advice on something that she hasn't felt. But if your tally is below zero, she chooses as if you had never spoken.
+  - Advice that has counted against you never draws her back to its habit, and is never her reason. She may still take that habit if you advise it afresh, if she would have anyway, or if a warning leaves nothing that she likes better. While she's listening, your other advice still draws her.
+  - If you stay quiet, she does what she was leaning toward. Her reason never cites a memory, advice or a warning that she doesn't have.
+- **A kind carries one warning at most, given only as you hand it over, and never changed.** You can pick from just the habits of that kind that a scene has offered. Their order is only tested.
+  - She leaves the warned option out and picks between the other two, except in the four cases under Warnings. In those she picks as if you hadn't warned her.
+  - It's her reason just when she'd have picked otherwise without it. Only then is it counted, once, by how her pick went.
+  - **It never outweighs what she has felt.** It never turns her from a habit that she has felt, or into a mistake that she has felt. It's never a lesson, and never advice for its habit.
+- **She asks for help according to how your advice turned out.** Advice is counted as "How she works" describes, so advising the best option never counts against you, and advising the worst never counts for you. Until the last chapter, she asks before a decision exactly when your tally in that kind is above zero, whoever holds it.
+- **Her ending follows from that.** She calls exactly when she would ask about three kinds or more, and writes when it's one or two. Her day is hard exactly when two or more of its choices went badly. The pick that the ending tells of is the one described under The ending.
+- **Every game can be played to its end.** Some move is always allowed, each brings the end nearer, and no scene is skipped. In the last chapter only the clock can move, and before it the clock never can.
+- **Any list of moves can be replayed,** even one that was edited by hand, without a panic. Adding moves to it never takes away a lesson or a kind of hers, or changes a warning.
+- **Undoing a move never brings a kind back,** or changes its warning. The rules let any last move be undone, except a handover, a turn of the page on which she takes a kind, a move that today's rules skip, and any move once she's in the last chapter.
 - Every scene has an option that goes well, one that's so-so and one that goes badly.
 
-The claims take the tables in habits.stet and plot.stet as given: the five ages, the scenes, and how each habit turns out.
+Three rules about the save are proved of the functions that edit it, in site/src/session.stet. That the page hands them the right save, stores just what they return and keeps it through a reload is only tested. So is that "Take that back" shows just when it would work.
 
-Five more are about saving, in site/src/app.stet and session.stet. The first two rely on Stet's experimental model of a page.
+- **Once a move is taken back, she's just as if you had never made it.**
+- **You can never go back two moves in a row.** Taking back drops one move, and then does nothing until you make another that can be undone.
+- **A tab that's out of date can't overwrite the childhood.** A move, a step back or starting over only changes the save that was on its page, and beginning never replaces a childhood that can be read.
 
-- The page only calls the function that forgets a childhood after you've said yes to a question. That it was the right question, about the same childhood, is only tested.
-- Only beginning, playing, taking back and forgetting write to the save.
-- Beginning never replaces a childhood, a move is only ever added to the end of the save that it was made against, and taking back and forgetting only touch the save that was on the page. That's proved of the four functions that edit a save. That the page gives them the right save, and stores what they return, is only tested.
-- **Once a move is taken back, she's just as if you had never made it.** The save has the same daughter and the same moves as before, and so the same game.
-- **You can never go back two moves in a row.** Taking back drops one move, and then does nothing until another is added, after which it works again. That this outlasts a reload, and that the button shows just when it would work, is only tested.
+Two more, in site/src/app.stet, rely on Stet's experimental model of a page.
 
-The compiler also checks, by two lines in package.stet, that game.stet is the only file to ask the plot directly how a habit turns out, and that only questions.stet asks you to confirm anything. No rule is left to a check at run time, except that a save which can't be read opens at the cover.
+- Only beginning, playing, taking back and starting over write to the save.
+- Starting over needs a yes to a question. That it was the right question, about the same childhood, is only tested.
+
+The compiler also checks, by two lines in package.stet, that only game.stet asks the plot directly how a habit turns out, and that only questions.stet asks you to confirm anything. No rule is left to a check at run time, except that a save which can't be read opens at the cover.
 
 ## What's only tested
 
@@ -117,7 +118,7 @@ The compiler also checks, by two lines in package.stet, that game.stet is the on
 - That each option's label, each lesson and each warning belong to the right habit, each result and each retelling in an ending to its own option or rescue, and each thing that she says as a kind crosses to that kind and the way that it crossed.
 - That each scene has its own picture, with its options in the order of their words. The test knows each option's drawing by one shape in it.
 - That the page fits a phone, and opens each scene at its top, and that a warning can be given by keyboard.
-- That "Take that back" puts the page back as it was, is in view on a phone after a decision, and works by keyboard, and that a double tap neither lands on it nor goes through it. Stet itself drops the second tap, for half a second.
+- That "Take that back" puts the page back as it was, is in view on a phone after a decision, and works by keyboard, and that a double tap neither lands on it nor goes through it. Stet itself drops the second tap, for half a second, but only if it's close to the first. One that's 30 pixels away gets through (see REVIEWS.md).
 - Saving: reloads, two tabs, a tab that has missed a save, double clicks, a save from older rules, and storage that's full, damaged or edited.
 
 Nothing checks how the illustrations look, that every warning sounds equally sensible, or that the rest of the prose suits its scene, such as its opening lines or her question. Those were checked by eye.
