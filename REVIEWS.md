@@ -33,3 +33,46 @@ I don't count these as bugs, since each looks deliberate or comes with a notice,
 3. **After a failed save, tabs can part for good.** With storage full, play on to "The Sandbox". Free the storage, open a second tab, which is back at the socks, and turn its page. The first tab keeps its own childhood, and still says that it can't save when you next move, though there's room. With only one tab, saving resumes.
 4. **A damaged save opens at the cover without a word.** Cut five characters off its end, and the childhood seems never to have been.
 5. **On a phone held sideways, the button is out of sight after a turn of the page.** At 844×390 it's 72 px below the window, with the scene's title. The ticket asks that it be easy to find on a phone.
+
+## 2027-01-09, a second look, of a301919
+
+Three bugs, all in the page and on phones. The first is the double tap above, in a place where it loses a childhood. I found nothing wrong in the rules.
+
+### What I tried
+
+I looked where the review above didn't. Again it was the built site, in Chromium, with emulated touch and no real phone.
+
+- The last chapter in real time, at five window sizes, while scrolled to its words or far below them.
+- 63 states of the page, at 13 sizes from 280 to 2,560 px wide and three text sizes, for anything cut off or covered.
+- "Looking back" by touch and by mouse, and double taps on "Raise another".
+- Dark and high-contrast modes, the focus in both dialogs, and quitting the browser after a move.
+- Every way to play one kind through its five scenes, with any handover made before one of its decisions. That's 52,420 ways, packed into 14,720 saves and opened at the end. The chart's marks, the number of lessons, the cards and the ending all matched a separate model.
+
+### Bugs
+
+**1. A double tap on "Raise another" erases the childhood, before you can read the question.** As above, the taps have to be 30 px apart. But this can't be taken back, and the button isn't one of the story's moves.
+
+- **Input:** On a 390×664 touch screen, stay quiet throughout, and watch to the end. Scroll until the middle of "Raise another" is 379 px down. Tap (216, 379), and 0.2 seconds later (246, 379). Both are inside the button.
+- **Right answer:** "Start over?" is up, and the childhood is kept. README.md says, "Starting over needs a yes to a question," and half of a double tap is no answer.
+- **What it did:** The second tap pressed "Forget it, and start over". You're at the cover, and the save is empty. Gaps of 0.12 and 0.35 seconds did the same, and so did 360×640. With taps 28 px apart the childhood was kept.
+
+**2. As the ending begins, the page scrolls by itself, and on a phone held sideways that hides all of its words.**
+
+- **Input:** At 844×390, turn the page from "The Night Before". Swipe down the page by 440 px, so that you can read her day. Then only watch, for 90 seconds. Don't reload, since it doesn't happen after a reload.
+- **Right answer:** The words stay in view, as they do for the ten pages before. The book has told you, "There's nothing for you to press. Watch," and this is where she decides whether to call.
+- **What it did:** At "Ten at Night" it jumped back by 363 px, which left the title 46 px below the window and only the picture in sight. It stayed there for "She Doesn't Call". You can scroll down again, but "Ten at Night" is up for just 11 seconds, and "Her day" doesn't keep it. The words also left the window at 844×340 and 667×375. At 390×664 it jumped by 171 px, and at 1024×600, with a mouse, to the top.
+
+**3. On a narrow phone, clothes never gets to her side of the bar above the picture.**
+
+- **Input:** At 320×568, stay quiet until she takes clothes, at nine. Or hand clothes over in the first scene.
+- **Right answer:** Four tokens under "Yours", and the shirt under "Hers". SPEC.md says that kinds "slide from your side of the page to hers", and on a phone this bar is the only such slide in sight, since the cards are below the scene.
+- **What it did:** The shirt stops on your half, and all but 3 px of it is hidden behind your money token. "Hers" looks empty, just above "She has taken over clothes." At 360 px it stops in the middle, more than half hidden behind your time token. From 375 px nothing overlaps. The cards below are right.
+
+### Gaps for the owner to decide
+
+These are besides the five above, which I didn't try again.
+
+1. **On a touch screen, the chart's marks can't be read.** With a mouse, a mark in "Looking back" says "Age 3: The gray pair that matches…", and a flag quotes your warning. Tapping a mark or holding a flag shows nothing, so the chart never says which pick a mark stands for.
+2. **On a phone held sideways, the last chapter opens with no words in sight, and its clock is running.** At 844×390 the title is 107 px below the window, and the line that tells you to watch is further down. The first page goes after nine seconds.
+3. **High-contrast mode hides whatever is told by color alone.** With forced colors, the cover's four colorings are invisible. So are the leaves for her lessons, and the chart's lines, outcomes and rings for a warning's turn.
+4. **Large text is cut off on a phone.** At 360 px, with the browser's text at 24 px, "Stay close, and let her feel it" loses its left end, and "Looking back" runs off its sheet. With text at 20 px, that happens at 320 px and not at 360.
