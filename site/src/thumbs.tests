@@ -1,17 +1,11 @@
 // Reaching "Take that back" by thumb and by keyboard, and never by accident.
-import test_tabs { BoundingBox, BrowserTab, css, wait }
+import test_tabs { css, wait }
+import ./fingers { Spot, middle_of, scroll_until }
 import ./playing { open_book }
 
 with test_tabs
 
 const take_back = "Take that back"
-
-// Scrolls until the target's middle is this far down the window.
-fn scroll_until(tab: BrowserTab, target: Str, y: F64) {
-  box = tab.bounding_box(target)
-  tab.scroll_by(css(".book"), 0.0, box.y + box.height / 2.0 - y)
-  wait(1s)
-}
 
 const phones: List<(Int, Int)> = [(320, 568), (390, 800), (640, 360), (844, 390)]
 
@@ -43,26 +37,8 @@ test "it's in view with the result, however far you had scrolled to decide" {
   }
 }
 
-// A point of the window, which stays where it is while the page scrolls and changes beneath it.
-data Spot { x: F64, y: F64 }
-
-fn middle_of(tab: BrowserTab, target: Str) -> Spot {
-  box = tab.bounding_box(target)
-  Spot { x: box.x + box.width / 2.0, y: box.y + box.height / 2.0 }
-}
-
-fn Spot.is_on(self, tab: BrowserTab, target: Str) -> Bool {
-  tab.bounding_box(target).overlaps(BoundingBox { x: @x, y: @y, width: 1.0, height: 1.0 })
-}
-
-fn Spot.tap(self, tab: BrowserTab) {
-  page = tab.bounding_box(css("body"))
-  tab.finger_down(css("body"), @x - page.x, @y - page.y)
-  tab.finger_up()
-}
-
 // A thumb never comes down twice in quite the same place.
-fn Spot.nearby(self) -> Spot { Spot { x: @x + 9.0, y: @y + 7.0 } }
+fn near(spot: Spot) -> Spot { Spot { x: spot.x + 9.0, y: spot.y + 7.0 } }
 
 test "a double tap on another button doesn't land on it, even where it comes under your thumb" {
   pause = each(50ms, 400ms)
@@ -75,8 +51,8 @@ test "a double tap on another button doesn't land on it, even where it comes und
   scroll_until(tab, "Turn the page", place.y)
   place.tap(tab)
   wait(pause)
-  expect place.nearby().is_on(tab, take_back)
-  place.nearby().tap(tab)
+  expect near(place).is_on(tab, take_back)
+  near(place).tap(tab)
   expect tab.texts(css("#scene-title")) == ["Three Ways to the Park"]
 
   wait(1s)
@@ -98,12 +74,12 @@ test "a double tap on it makes no new move, even where one comes under your thum
   place = middle_of(tab, take_back)
   place.tap(tab)
   wait(pause)
-  expect place.nearby().is_on(tab, "Turn the page")
-  place.nearby().tap(tab)
+  expect near(place).is_on(tab, "Turn the page")
+  near(place).tap(tab)
   expect tab.texts(css("#scene-title")) == ["The Sock Drawer"] and not tab.is_visible(take_back)
 
   wait(1s)
-  place.nearby().tap(tab)
+  near(place).tap(tab)
   expect tab.texts(css("#scene-title")) == ["Three Ways to the Park"]
 }
 
