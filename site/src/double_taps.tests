@@ -1,5 +1,6 @@
 // Two taps within half a second, both where one button stood, are one press of it.
-import test_tabs { BrowserTab, css, wait }
+import random
+import test_tabs { BoundingBox, BrowserTab, css, open_tab, wait }
 import ./fingers { Spot, scroll_until }
 import ./playing { open_after, open_book }
 
@@ -57,4 +58,96 @@ test "a wide double tap on Take that back makes no new move" {
   double_tap(tab, take_back, 255.0, 745.0, 715.0)
   expect tab.texts(css(".decided strong")) == ["Two odd wool socks"]
   expect not tab.is_visible(take_back)
+}
+
+const controls = "button, label:has([type=radio])"
+
+// The controls that can be reached, which are only a question's while one is up.
+fn reachable(tab: BrowserTab) -> List<BoundingBox> {
+  scope = if tab.count(css("dialog")) > 0 { "dialog" } else { "body" }
+  if tab.count(css("{scope} :is({controls})")) == 0 { return [] }
+  tab.bounding_boxes(css("{scope} :is({controls})"))
+}
+
+// All that a press could change: the words, the save, the warning that's picked and the scroll.
+fn state_of(tab: BrowserTab) -> (Text, Text?, F64) {
+  (tab.screen(), tab.stored(:local, "childhood"), tab.bounding_box(css("body")).y)
+}
+
+fn spot_in(box: BoundingBox, edit dice: random.Rng) -> Spot {
+  Spot { x: box.x + box.width * dice.float(), y: box.y + box.height * dice.float() }
+}
+
+fn overlap(one: BoundingBox, other: BoundingBox) -> BoundingBox {
+  x = max(one.x, other.x)
+  y = max(one.y, other.y)
+  BoundingBox {
+    x,
+    y,
+    width: min(one.x + one.width, other.x + other.width) - x,
+    height: min(one.y + one.height, other.y + other.height) - y,
+  }
+}
+
+const screens: List<(Int, Int)> = [(240, 480), (390, 664), (844, 300), (1100, 700)]
+
+// Each of these is played from its own beginning, and between them they press every kind of button.
+fn open_at(start: Int) -> (BrowserTab, List<Text>) {
+  match start {
+    0 => (open_tab("/"), ["Take hold of the seat", "Start over", "Keep it", "Stay quiet"])
+    1 => (
+      open_after(:quiet, game => game.stage is :wobbling(_)),
+      ["Produce the spare pair", take_back, "Stay close, and let her feel it", "Turn the page"],
+    )
+    2 => (
+      open_after(:quiet, game => game.scene == :park),
+      ["Choose for her: The sidewalk, as usual", take_back, "Advise: Wherever that duck is going"],
+    )
+    3 => (open_book(), ["Hand over clothes", "Not yet", "Hand over routes", "Let go"])
+    else => (
+      open_after(:quiet, game => game.stage == :over),
+      ["Look back", "Raise another", "Forget it, and start over"],
+    )
+  }
+}
+
+test "wherever a button stood, a second tap there does nothing, and one a second later works" {
+  set_time_limit(120s)
+  start = each(0..5)
+  screen = each(0..screens.size)
+  (width, height) = screens[screen]
+  var dice = random.new(start * screens.size + screen)
+  (tab, buttons) = open_at(start)
+  tab.set_reduced_motion(true)
+  tab.set_frame_rate(4)
+  tab.resize(width, height)
+  wait(1s)
+  for button in buttons {
+    if tab.count(css("dialog")) == 0 {
+      scroll_until(tab, button, F64(50 + dice.below(height - 100)))
+    }
+
+    stood = tab.bounding_box(button)
+    before = state_of(tab)
+    spot_in(stood, edit dice).tap(tab)
+    pressed_once = state_of(tab)
+    expect pressed_once != before
+    wait(Duration.from_ms(50 + dice.below(400)))
+
+    // The worst place for the second tap is on a control that has come under the thumb.
+    beneath = reachable(tab).first_where(box => box.overlaps(stood))
+    spot_in(if beneath is some(box) { overlap(box, stood) } else { stood }, edit dice).tap(tab)
+    wait(1s)
+    expect state_of(tab) == pressed_once
+  }
+}
+
+test "a quick tap on a button somewhere else still counts" {
+  tab = open_book()
+  tab.resize(1100, 800)
+  wait(1s)
+  tab.tap("Advise: Two odd wool socks")
+  wait(200ms)
+  tab.tap("Hand over clothes")
+  expect tab.is_visible("Hand over clothes?")
 }
