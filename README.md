@@ -52,6 +52,10 @@ Each ending tells of one pick of her last day: the first that a warning turned, 
 
 Tabs share one childhood. If another tab has changed it, an open question is withdrawn, and a press on a page that's out of date only brings that page up to date. The last chapter waits while its tab is hidden, and gives you the page's whole time again when you come back. If the browser can't save, the page says so and the story goes on. In the last chapter that notice has no button.
 
+## On a phone
+
+- Two taps within half a second, both where one button stood, are one press of it, however far apart they are. That holds in the questions too, and for a third tap within half a second of the second. The mouse and the keyboard are left to Stet.
+
 ## What the story recalls
 
 The story never says that something happened earlier in this childhood unless it did. Words and pictures recall a pick only if it was made, by either of you.
@@ -118,7 +122,8 @@ The compiler also checks, by two lines in package.stet, that only game.stet asks
 - That each option's label, each lesson and each warning belong to the right habit, each result and each retelling in an ending to its own option or rescue, and each thing that she says as a kind crosses to that kind and the way that it crossed.
 - That each scene has its own picture, with its options in the order of their words. The test knows each option's drawing by one shape in it.
 - That the page fits a phone, and opens each scene at its top, and that a warning can be given by keyboard.
-- That "Take that back" puts the page back as it was, is in view on a phone after a decision, and works by keyboard, and that a double tap neither lands on it nor goes through it. Stet itself drops the second tap, for half a second, but only if it's close to the first. One that's 30 pixels away gets through (see REVIEWS.md).
+- That "Take that back" puts the page back as it was, is in view on a phone after a decision, and works by keyboard.
+- That a double tap is one press, and never answers a question that it opened. Each kind of button is tapped at drawn places, on four screens.
 - Saving: reloads, two tabs, a tab that has missed a save, double clicks, a save from older rules, and storage that's full, damaged or edited.
 
 Nothing checks how the illustrations look, that every warning sounds equally sensible, or that the rest of the prose suits its scene, such as its opening lines or her question. Those were checked by eye.
@@ -132,5 +137,6 @@ Nothing checks how the illustrations look, that every warning sounds equally sen
 | art/ | The pictures, all SVG. Their colors are in site/paints.css |
 | views/ | The parts of the page |
 | session.stet | The saved childhood |
+| taps.stet | What makes a double tap one press |
 
 The page uses Stet's look, icons, dialogs and tooltips. It leaves out toasts for the news that a kind has changed hands, since that should stay up for the whole scene and survive a reload, and for "Take that back", which has to wait until your next move and survive a reload too. The warnings are the browser's own radio buttons, since there are seven choices at most and you should see them all. It's always light, as a printed book is.

@@ -1,6 +1,7 @@
 // Letting Go of the Seat: a picture book about raising a daughter, in which the choices run out.
 import widgets/dialog
 import ./session { Daughter }
+import ./taps
 import ./views/album { Album }
 import ./views/cover { Cover }
 import ./views/last_chapter { Diary, LastPage, PlainNotices }
@@ -17,7 +18,7 @@ claim before session.forget() { dialog.confirm returned true }
 claim never uses Storage.set except [session.begin, session.play, session.take_back, session.forget]
 
 view Page() {
-  <div id="top" class="book">
+  <div id="top" class="book" on.mount={taps.drop_second_taps()}>
     if session.daughter is some(daughter) { <Story daughter={daughter}/> } else { <Cover/> }
     <dialog.ConfirmDialog/>
     <HandoverQuestion/>

@@ -151,3 +151,31 @@ test "a quick tap on a button somewhere else still counts" {
   tab.tap("Hand over clothes")
   expect tab.is_visible("Hand over clothes?")
 }
+
+test "drumming on Raise another never answers its question" {
+  tab = open_after(:quiet, game => game.stage == :over)
+  tab.resize(390, 664)
+  wait(2s)
+  scroll_until(tab, "Raise another", 379.0)
+  for x in [216.0, 218.0, 246.0, 216.0] {
+    Spot { x, y: 379.0 }.tap(tab)
+    wait(400ms)
+  }
+
+  expect Spot { x: 216.0, y: 379.0 }.is_on(tab, "Forget it, and start over")
+}
+
+test "a double tap on a warning that's half hidden picks that one, though the list scrolls" {
+  tab = open_after(:quiet, game => game.scene == :photo)
+  tab.resize(640, 340)
+  tab.click("Hand over clothes")
+  wait(1s)
+  y = tab.bounding_box(css("dialog footer")).y - 4.0
+  Spot { x: 200.0, y }.tap(tab)
+  wait(200ms)
+  picked = tab.texts(css(".saying:has(:checked)"))
+  second = Spot { x: 300.0, y }
+  expect tab.bounding_boxes(css(".saying:not(:has(:checked))")).any(row => second.is_in(row))
+  second.tap(tab)
+  expect picked.size == 1 and tab.texts(css(".saying:has(:checked)")) == picked
+}
