@@ -1,5 +1,6 @@
 // Once the last chapter has opened, the page never scrolls by itself.
-import test_tabs { BrowserTab, css, wait }
+import random
+import test_tabs { BoundingBox, BrowserTab, css, wait }
 import ./fingers { scroll_until }
 import ./playing { open_after }
 import ./rules/parents { Parent }
@@ -49,4 +50,51 @@ test "if you've scrolled down to Her day, you're never taken back up to the stor
   _ = watch_a_page(tab)
   scroll_until(tab, css(".diary h2"), 60.0)
   while watch_a_page(tab) { expect 0.0 < top_of(tab, ".diary h2") < 100.0 }
+}
+
+const screens: List<(Int, Int)> = [(390, 664), (844, 390), (1024, 600), (1280, 900)]
+
+// The parts that stay from one page to the next, in the order that they come down the window.
+const landmarks = "header, article, .kind, .diary h2, .diary li, .entries"
+
+// Before each page goes, you scroll to a drawn place, and may tap the words, which moves the focus.
+test "wherever you've scrolled to, what you're looking at stays put as each page comes up" {
+  set_time_limit(120s)
+  screen = each(0..screens.size)
+  is_reading = each(true, false)
+  (width, height) = screens[screen]
+  var dice = random.new(screen)
+  tab = turn_into_last_chapter(if screen % 2 == 0 { :quiet } else { :wise }, width, height)
+  loop {
+    if tab.is_visible(css("#result")) and dice.below(2) == 0 { tab.tap(css("#result")) }
+    sheet = tab.bounding_box(css("article"))
+    depth = if is_reading {
+      sheet.height * dice.float()
+    } else {
+      sheet.height + 900.0 * dice.float()
+    }
+
+    tab.scroll_by(css(".book"), 0.0, sheet.y + depth)
+
+    sheet_was = tab.bounding_box(css("article"))
+    title_was = top_of(tab, title)
+    in_view = tab.bounding_boxes(css(landmarks)).filter(box => -box.height < box.y < F64(height))
+    if not watch_a_page(tab) { break }
+
+    // With less of the sheet in view than this, you've scrolled past its words.
+    if sheet_was.y + sheet_was.height > 130.0 {
+      expect (top_of(tab, "article") - sheet_was.y).abs() < 1.0
+      expect (top_of(tab, title) - title_was).abs() < 25.0
+    } else {
+      // What's around it may grow, so it's enough that one part has kept its top or its foot.
+      now = tab.bounding_boxes(css(landmarks))
+      expect in_view.any(was => now.any(box => has_stayed(was, box)))
+      expect top_of(tab, title) < 0.0
+    }
+  }
+}
+
+fn has_stayed(was: BoundingBox, now: BoundingBox) -> Bool {
+  now.x == was.x
+    and min((now.y - was.y).abs(), (now.y + now.height - was.y - was.height).abs()) < 10.0
 }
