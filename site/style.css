@@ -43,6 +43,13 @@ li { margin: 0 }
   box-shadow: 0 1px 2px #4a35141f, 0 10px 30px -10px #4a351440;
 }
 
+/* As the page changes, the browser scrolls to hold still whatever is at the top of the window. In
+   the last chapter that's the sheet itself, and never a part of it that the clock will replace. Nor
+   is it the foot of something that you've scrolled past, which a jump to the album allows for. */
+.last-chapter .sheet > * { overflow-anchor: none }
+html:has(.last-chapter) { --scrolled-past: 8rem; scroll-padding-top: var(--scrolled-past) }
+#album, #album-title { scroll-margin-top: calc(-1 * var(--scrolled-past)) }
+
 .words { display: grid; gap: .75rem; align-content: start; padding: 1rem 1.5rem 1.25rem }
 .words h2 { font-size: 1.6rem; line-height: 1.15 }
 .prose { font: 1.15rem/1.45 var(--serif) }

@@ -29,7 +29,7 @@ view Story(daughter: Daughter) {
   <div class="coloring-{daughter.coloring.name}">
     <Masthead/>
     if session.game.is_last_chapter() { <PlainNotices/> }
-    <main>
+    <main class.last-chapter={session.game.is_last_chapter()}>
       <div class="spread">
         <Tokens/>
         <article class="sheet">
