@@ -1,6 +1,10 @@
 // The bar above the picture, which shows who holds each kind on a narrow screen.
+import json
 import test_tabs { BoundingBox, css, wait }
+import ./fingers { is_inside }
 import ./playing { open_book }
+import ./rules/habits { Kind }
+import ./session { Daughter, Saved }
 
 with test_tabs
 
@@ -17,4 +21,36 @@ test "on a narrow phone, the shirt slides all the way to her half" {
   wait(2s)
   expect tab.bounding_box(css(".token.hers")).x >= middle
   expect tab.bounding_boxes(css(".token")).count(token => right_of(token) <= middle) == 4
+}
+
+test "whoever holds which kinds, each token is whole on its holder's half, and covers nothing" {
+  set_time_limit(120s)
+  width = each(240, 280, 320, 360, 375, 390, 414, 480, 1056)
+  tab = open_book()
+  tab.set_reduced_motion(true)
+  tab.resize(width, 568)
+  daughter = Daughter { name: "Wren", coloring: :tan }
+
+  // Each bit of this number says whether one kind is hers.
+  for holders in 0..32 {
+    hers = Kind.all.filter(kind => (holders >> Int(kind)) & 1 == 1)
+    saved = Saved { daughter, moves: hers.map(kind => :hand_over(kind)) }
+    tab.store(:local, "childhood", json.encode(saved))
+    bar = tab.bounding_box(css(".tokens"))
+    half = bar.width / 2.0
+    labels = tab.bounding_boxes(css(".tokens > span"))
+    tokens = tab.bounding_boxes(css(".token"))
+    expect tokens.size == Kind.all.size
+    for place, kind in Kind.all {
+      token = tokens[place]
+      side = BoundingBox {
+        ..bar,
+        x: if hers.has(kind) { bar.x + half } else { bar.x },
+        width: half,
+      }
+
+      expect is_inside(token, side) and token.width >= 18.0
+      expect (labels + tokens).count(other => other.overlaps(token)) == 1
+    }
+  }
 }
