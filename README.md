@@ -56,6 +56,7 @@ Tabs share one childhood. If another tab has changed it, an open question is wit
 
 - Two taps within half a second, both where one button stood, are one press of it, however far apart they are. That holds in the questions too, and for a third tap within half a second of the second. The mouse and the keyboard are left to Stet.
 - Once the last chapter has opened, the page never scrolls you anywhere but by "Look back". If you're reading its words, the next title comes up in about the same place. If you're further down, what's near the top of the window stays there while the page grows above it.
+- In the bar above the picture, each kind's token comes to rest wholly on its holder's half, and covers nothing. On the narrowest screens the tokens go under "Yours" and "Hers".
 
 ## What the story recalls
 
@@ -126,6 +127,7 @@ The compiler also checks, by two lines in package.stet, that only game.stet asks
 - That "Take that back" puts the page back as it was, is in view on a phone after a decision, and works by keyboard.
 - That a double tap is one press, and never answers a question that it opened. Each kind of button is tapped at drawn places, on four screens.
 - That the last chapter leaves you where you've scrolled to, from drawn places on four screens. Below the story, that relies on the browser's scroll anchoring.
+- That each token is on its holder's half of the bar, for all 32 ways to share the kinds, at nine widths.
 - Saving: reloads, two tabs, a tab that has missed a save, double clicks, a save from older rules, and storage that's full, damaged or edited.
 
 Nothing checks how the illustrations look, that every warning sounds equally sensible, or that the rest of the prose suits its scene, such as its opening lines or her question. Those were checked by eye.
