@@ -2,7 +2,7 @@
 import test_tabs { BoundingBox, BrowserTab, css, role, wait }
 import ./fingers { is_inside, middle_of, scroll_until }
 import ./playing { open_with }
-import ./rules/habits { Habit }
+import ./rules/habits { Habit, Kind }
 import ./rules/parents { Parent }
 import ./rules/plot { Scene }
 
@@ -44,4 +44,62 @@ test "a tap on a flag or a mark shows its words, until you tap something else" {
   }
 
   expect words_on_tapping(tab, css("#album-title")) == []
+}
+
+// These put flags at the chart's first age, on a mark, and as late as one can be.
+const five_warnings: List<(Scene, Habit)> = [
+  (:socks, :ignoring_weather),
+  (:sandbox, :reaching_out),
+  (:bicycle, :tagging_along),
+  (:skates, :saving_up),
+  (:party, :starting_small),
+]
+
+fn marks_and_flags() -> List<Text> {
+  Kind.all.flat_map(kind => {
+    [css("#lifeline-{kind.name} .flag")] + [1, 2, 3, 4, 5].map(nth => mark(kind.name, nth))
+  })
+}
+
+const screens: List<(Int, Int)> = [(240, 640), (390, 664), (641, 480), (1280, 800)]
+
+test "each mark and flag can be tapped in turn, and says what it says to a mouse" {
+  set_time_limit(120s)
+  (width, height) = screens[each(0..screens.size)]
+  tab = open_album(five_warnings, width, height)
+  expect tab.count(css("[data-tip]")) == marks_and_flags().size
+  for target in marks_and_flags() {
+    words = tab.attribute(target, "data-tip") else panic("a mouse gets no words")
+    expect words_on_tapping(tab, target) == [words] and words_fit(tab, width, height)
+  }
+}
+
+test "the words stay through a wait, a second tap and a swipe" {
+  tab = open_album(five_warnings, 390, 664)
+  words = words_on_tapping(tab, mark("time", 5))
+  wait(20s)
+  expect words.size == 1 and words_on_tapping(tab, mark("time", 5)) == words
+
+  before = middle_of(tab, mark("time", 5))
+  tab.finger_down(css(".legend"), 20.0, 10.0)
+  tab.finger_move(css(".legend"), 20.0, -500.0)
+  tab.finger_up()
+  wait(1s)
+  expect middle_of(tab, mark("time", 5)).y < before.y
+  expect tab.texts(role(:tooltip)) == words and words_fit(tab, 390, 664)
+}
+
+test "the mouse and the keyboard still get the words, in place of any that a finger left" {
+  tab = open_album(five_warnings, 1280, 800)
+  first = words_on_tapping(tab, mark("money", 1))
+  second = words_on_tapping(tab, mark("money", 2))
+  tab.hover(mark("money", 1))
+  wait(1s)
+  expect first.size == 1 and tab.texts(role(:tooltip)) == first
+
+  tab.hover(css("#album-title"))
+  expect words_on_tapping(tab, mark("money", 1)) == first
+  tab.press("tab")
+  wait(1s)
+  expect second.size == 1 and tab.texts(role(:tooltip)) == second
 }
