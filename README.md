@@ -57,6 +57,7 @@ Tabs share one childhood. If another tab has changed it, an open question is wit
 - Two taps within half a second, both where one button stood, are one press of it, however far apart they are. That holds in the questions too, and for a third tap within half a second of the second. The mouse and the keyboard are left to Stet.
 - Once the last chapter has opened, the page never scrolls you anywhere but by "Look back". If you're reading its words, the next title comes up in about the same place. If you're further down, what's near the top of the window stays there while the page grows above it.
 - In the bar above the picture, each kind's token comes to rest wholly on its holder's half, and covers nothing. On the narrowest screens the tokens go under "Yours" and "Hers".
+- A tap on a mark or a flag in "Looking back" shows the words that a mouse gets. They stay while you scroll, until you tap something else, press a key or point at a mark with a mouse. A tap on the words goes through to what's under them. Where two marks would overlap, the earlier one hangs below its line.
 
 ## What the story recalls
 
@@ -128,6 +129,7 @@ The compiler also checks, by two lines in package.stet, that only game.stet asks
 - That a double tap is one press, and never answers a question that it opened. Each kind of button is tapped at drawn places, on four screens.
 - That the last chapter leaves you where you've scrolled to, from drawn places on four screens. Below the story, that relies on the browser's scroll anchoring.
 - That each token is on its holder's half of the bar, for all 32 ways to share the kinds, at nine widths.
+- That every mark and flag of the chart can be read by touch, inside the window, and still by mouse and keyboard.
 - Saving: reloads, two tabs, a tab that has missed a save, double clicks, a save from older rules, and storage that's full, damaged or edited.
 
 Nothing checks how the illustrations look, that every warning sounds equally sensible, or that the rest of the prose suits its scene, such as its opening lines or her question. Those were checked by eye.
@@ -143,4 +145,4 @@ Nothing checks how the illustrations look, that every warning sounds equally sen
 | session.stet | The saved childhood |
 | taps.stet | What makes a double tap one press |
 
-The page uses Stet's look, icons, dialogs and tooltips. It leaves out toasts for the news that a kind has changed hands, since that should stay up for the whole scene and survive a reload, and for "Take that back", which has to wait until your next move and survive a reload too. The warnings are the browser's own radio buttons, since there are seven choices at most and you should see them all. It's always light, as a printed book is.
+The page uses Stet's look, icons, dialogs and tooltips. A tooltip goes at a press, so the words for a tapped mark are in Stet's floating panel. It leaves out toasts for the news that a kind has changed hands, since that should stay up for the whole scene and survive a reload, and for "Take that back", which has to wait until your next move and survive a reload too. The warnings are the browser's own radio buttons, since there are seven choices at most and you should see them all. It's always light, as a printed book is.

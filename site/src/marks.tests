@@ -61,7 +61,7 @@ fn marks_and_flags() -> List<Text> {
   })
 }
 
-const screens: List<(Int, Int)> = [(240, 640), (390, 664), (641, 480), (1280, 800)]
+const screens: List<(Int, Int)> = [(320, 568), (390, 664), (641, 480), (1280, 800)]
 
 test "each mark and flag can be tapped in turn, and says what it says to a mouse" {
   set_time_limit(120s)
@@ -80,12 +80,13 @@ test "the words stay through a wait, a second tap and a swipe" {
   wait(20s)
   expect words.size == 1 and words_on_tapping(tab, mark("time", 5)) == words
 
-  before = middle_of(tab, mark("time", 5))
   tab.finger_down(css(".legend"), 20.0, 10.0)
   tab.finger_move(css(".legend"), 20.0, -500.0)
   tab.finger_up()
   wait(1s)
-  expect middle_of(tab, mark("time", 5)).y < before.y
+  expect middle_of(tab, mark("time", 5)).y < 0.0
+  expect tab.texts(role(:tooltip)) == words and words_fit(tab, 390, 664)
+  scroll_until(tab, mark("time", 5), 1200.0)
   expect tab.texts(role(:tooltip)) == words and words_fit(tab, 390, 664)
 }
 

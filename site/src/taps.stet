@@ -55,8 +55,11 @@ pub fn drop_second_taps() {
   window.on_keydown(_ => @tap = :no_finger, capture: true)
 }
 
+// A pen taps as a finger does.
+pub fn is_finger(event: browser.PointerEvent) -> Bool { event.pointer_type is "touch" | "pen" }
+
 fn tap_of(event: browser.PointerEvent) -> Tap {
-  if event.pointer_type is not "touch" | "pen" { return :no_finger }
+  if not is_finger(event) { return :no_finger }
   area = @guarded else return :first
   if area.has(spot_at(event.client_x, event.client_y)) { :again(area) } else { :first }
 }

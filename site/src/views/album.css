@@ -3,20 +3,22 @@ h2 { font-size: 1.6rem; font-style: italic }
 h2, .prose { text-align: center }
 
 .chart { --labels: 11.5rem; display: grid; gap: .7rem; padding-right: 1rem }
-.lifeline { display: grid; grid-template-columns: var(--labels) 1fr; align-items: center }
-h3 { display: flex; align-items: center; gap: .4rem; font-size: 1.02rem }
+.lifeline { display: grid; grid-template-columns: var(--labels) 1fr; align-items: start }
+h3 { display: flex; align-items: center; gap: .4rem; min-height: 2rem; font-size: 1.02rem }
 h3 small { color: var(--hers); font: .75rem var(--font-sans) }
 
-.years { position: relative; height: 2rem; margin-left: 1rem }
+.years { position: relative; min-height: 2rem; margin-left: 1rem; container-type: inline-size }
 .years::before {
   content: "";
   position: absolute;
-  inset: .75rem 0;
+  inset: .75rem 0 auto;
+  height: .5rem;
   border-radius: 1rem;
   background: linear-gradient(90deg, #8fb0d3 var(--crossing), #f3a48f var(--crossing));
 }
 .mark {
   position: absolute;
+  top: 0;
   z-index: 1;
   display: grid;
   place-items: center;
@@ -30,6 +32,13 @@ h3 small { color: var(--hers); font: .75rem var(--font-sans) }
 }
 .turned, .ring { box-shadow: 0 0 0 2.5px var(--yours) }
 .ring { width: .7rem; height: .7rem; margin-inline: 3px; border-radius: 50% }
+
+/* Once a year is narrower than a mark, the earlier of two neighbors hangs below the line. */
+@container (width < 32rem) {
+  .crowded { top: 2rem }
+  .crowded::before { content: ""; position: absolute; bottom: 100%; width: 1.6px; height: 1.1rem; background: var(--tone) }
+  .years:has(.crowded)::after { content: ""; display: block; height: 3.6rem }
+}
 
 .lifeline:has(.flag) { padding-top: 1.1rem }
 .flag { position: absolute; bottom: 100%; display: grid; place-items: end start; width: 1.5rem; height: 1.5rem; margin-left: -.2rem; color: var(--yours); font-size: 1.2rem }
@@ -48,6 +57,7 @@ button { justify-self: center }
 @media (max-width: 40rem) {
   .chart { --labels: 0rem }
   .lifeline { grid-template-columns: 1fr }
+  h3 { min-height: 0 }
   .mark { scale: .8 }
   .lifeline:has(.flag) { row-gap: 1.2rem; padding-top: 0 }
 }

@@ -1,6 +1,5 @@
 // Looking back, once the last chapter is over: the whole childhood on one chart.
 import icons { Icon }
-import widgets/tooltips
 import ../rules/ending { kinds_for_a_call, last_day_mishaps, trusted_kinds }
 import ../rules/game { Game, Turn }
 import ../rules/habits { Habit, Kind, Outcome }
@@ -12,6 +11,7 @@ import ../story/sayings { saying }
 import ../story/telling { telling }
 import ./questions
 import ./sides { KindIcon }
+import ./tips { Tips }
 
 table Part     | label: Str {
   chose        | "You chose"
@@ -78,7 +78,7 @@ pub view Album() {
     <button type="button" class="onward" on.click={questions.ask(:start_over)}>
       "Raise another"
     </button>
-    <tooltips.Tooltips/>
+    <Tips/>
   </section>
 }
 
@@ -103,6 +103,7 @@ view Flag(habit: Habit, age: Int) {
   live summary = "Age {age}: You warned her, “{saying(habit)}”"
 
   <span
+    id="flag-{habit.kind.name}"
     class="flag"
     style.left="{percent_at(age)}%"
     role="img"
@@ -114,6 +115,11 @@ view Flag(habit: Habit, age: Int) {
   </span>
 }
 
+// Whether the same kind comes up again a year later, which a narrow chart has no room for.
+fn is_crowded(scene: Scene) -> Bool {
+  Scene.all.any(later => later.kind() == scene.kind() and later.age == scene.age + 1)
+}
+
 view Mark(turn: Turn) {
   live told = telling(turn.scene, session.past)
   live was_turned = turn.turning() is not none
@@ -121,8 +127,10 @@ view Mark(turn: Turn) {
   live summary = "Age {turn.scene.age}: {@told.options[turn.pick].label}. {your_part(turn).label}.{@turned} {narration.outcome_label(turn.outcome())}."
 
   <span
+    id="mark-{turn.scene.name}"
     class="mark outcome-{turn.outcome().name}"
     class.turned={@was_turned}
+    class.crowded={is_crowded(turn.scene)}
     style.left="{percent_at(turn.scene.age)}%"
     role="img"
     tabindex="0"
