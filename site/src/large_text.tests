@@ -1,8 +1,13 @@
 // Nothing is cut off or covered. A test can't enlarge the browser's text, but the page is measured
 // in rems, so 240 pixels with the usual text is laid out as 360 is with text of 24.
-import test_tabs { BrowserTab, css, wait }
+import json
+import test_tabs { BrowserTab, css, open_tab, wait }
 import ./fingers { is_inside }
 import ./playing { open_after, open_book }
+import ./rules/game { replay }
+import ./rules/habits { Kind }
+import ./rules/parents { random_moves }
+import ./session { Daughter, Saved }
 
 with test_tabs
 
@@ -28,4 +33,57 @@ test "at 240 pixels, Looking back is inside its sheet, with all 25 marks and the
   expect tab.bounding_boxes(css(".mark")).size == 25 and is_on_sheet(tab, css(".mark"), "#album")
   expect is_on_sheet(tab, css(".ages span", text: "19"), "#album")
   expect not tab.overflows_horizontally(css("#album"))
+}
+
+// Whatever has words or can be pressed. None of these is inside another.
+const pieces = "h1, h2, h3, p, dt, dd, legend, label, button, .option strong, .changes li, .lesson, .advice, .mark, .flag, .ages span, .legend li, .figures li"
+
+// Each of the frame's pieces is inside it, holds all of its own words, and covers no other.
+fn expect_whole(tab: BrowserTab, frame: Str) {
+  if tab.count(css(frame)) == 0 { return }
+  selector = css("{frame} :is({pieces})")
+  outer = tab.bounding_box(css(frame))
+  boxes = tab.bounding_boxes(selector)
+  expect not tab.overflows_horizontally(css("{frame}, {frame} :is({pieces})"))
+  for box in boxes {
+    expect outer.x - 0.5 < box.x and box.x + box.width < outer.x + outer.width + 0.5
+    expect boxes.count(other => other.overlaps(box)) == 1
+  }
+}
+
+// The smallest screen, one just past it, and then the narrowest of each wider layout.
+const widths = [240, 280, 641, 1057]
+
+test "on every page of a drawn childhood, nothing is cut off or covered, or scrolls sideways" {
+  set_time_limit(120s)
+  seed = each(0..widths.size)
+  tab = open_tab("/")
+  tab.set_reduced_motion(true)
+  tab.resize(widths[seed], 2000)
+  expect_whole(tab, ".cover")
+
+  daughter = Daughter { name: "Wilhelmina-Annabelle", coloring: :tan }
+  moves = random_moves(seed, gives_warnings: true)
+  for played in 0..=moves.size {
+    tab.store(:local, "childhood", json.encode(Saved { daughter, moves: moves[..played] }))
+    expect not tab.overflows_horizontally(css("html"))
+    for frame in ["header", "article", "#album", ".diary", ".notebook"] { expect_whole(tab, frame) }
+    expect_whole(tab, "#card-{replay(moves[..played]).scene.kind().name}")
+  }
+}
+
+test "nor is anything in a question, with every warning that's ever on offer" {
+  set_time_limit(120s)
+  kind = Kind.all[each(0..Kind.all.size)]
+  tab = open_after(:quiet, game => (game.scene.next()?.age else 0) >= kind.due_age)
+  tab.set_reduced_motion(true)
+  tab.resize(240, 2000)
+  questions: List<(Text, Text)> = [("Hand over {kind.name}", "Not yet"), ("Start over", "Keep it")]
+  for (question, way_out) in questions {
+    tab.click(question)
+    expect tab.count(css("dialog")) == 1
+    expect_whole(tab, "dialog")
+    tab.click(way_out)
+    wait(1s)
+  }
 }

@@ -61,7 +61,7 @@ fn marks_and_flags() -> List<Text> {
   })
 }
 
-const screens: List<(Int, Int)> = [(320, 568), (390, 664), (641, 480), (1280, 800)]
+const screens: List<(Int, Int)> = [(240, 640), (390, 664), (641, 480), (1280, 800)]
 
 test "each mark and flag can be tapped in turn, and says what it says to a mouse" {
   set_time_limit(120s)
