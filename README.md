@@ -58,6 +58,7 @@ Tabs share one childhood. If another tab has changed it, an open question is wit
 - Once the last chapter has opened, the page never scrolls you anywhere but by "Look back". If you're reading its words, the next title comes up in about the same place. If you're further down, what's near the top of the window stays there while the page grows above it.
 - In the bar above the picture, each kind's token comes to rest wholly on its holder's half, and covers nothing. On the narrowest screens the tokens go under "Yours" and "Hers".
 - A tap on a mark or a flag in "Looking back" shows the words that a mouse gets. They stay while you scroll, until you tap something else, press a key or point at a mark with a mouse. A tap on the words goes through to what's under them. Where two marks would overlap, the earlier one hangs below its line.
+- The smallest screen that's looked after is **240 pixels wide with the usual text of 16 pixels, or 360 wide with text of 24**, which is fifteen times the text's size. From there up, no words, button or mark is cut off or covered, and nothing scrolls sideways. A long name may be shortened at the head of her side.
 
 ## What the story recalls
 
@@ -125,6 +126,7 @@ The compiler also checks, by two lines in package.stet, that only game.stet asks
 - That each option's label, each lesson and each warning belong to the right habit, each result and each retelling in an ending to its own option or rescue, and each thing that she says as a kind crosses to that kind and the way that it crossed.
 - That each scene has its own picture, with its options in the order of their words. The test knows each option's drawing by one shape in it.
 - That the page fits a phone, and opens each scene at its top, and that a warning can be given by keyboard.
+- That nothing is cut off or covered, on every page of four drawn childhoods from 240 pixels up, and in the questions at 240. A test can't enlarge the browser's text, so 360 pixels with text of 24 was checked by hand.
 - That "Take that back" puts the page back as it was, is in view on a phone after a decision, and works by keyboard.
 - That a double tap is one press, and never answers a question that it opened. Each kind of button is tapped at drawn places, on four screens.
 - That the last chapter leaves you where you've scrolled to, from drawn places on four screens. Below the story, that relies on the browser's scroll anchoring.

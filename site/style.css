@@ -61,7 +61,7 @@ html:has(.last-chapter) { --scrolled-past: 8rem; scroll-padding-top: var(--scrol
 
 .pip { display: inline-block; flex: none; width: .7rem; height: .7rem; border-radius: 80% 0; background: var(--tone); animation: arrive .6s }
 
-button { height: auto; min-height: 2.4rem; white-space: normal }
+button { max-width: 100%; height: auto; min-height: 2.4rem; padding-block: .3rem; white-space: normal }
 button.quietly { border: 1.5px solid var(--faint-ink); background: white; color: var(--ink) }
 button.quietly:hover { background: var(--desk) }
 button.choose, button.onward { border-color: transparent; background: var(--yours); color: white }

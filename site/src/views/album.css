@@ -1,8 +1,8 @@
-.album { display: grid; gap: 1rem; margin-top: 1.5rem; padding: 1.5rem clamp(1rem, 4vw, 3rem); animation: arrive 1s }
+.album { display: grid; gap: 1rem; margin-top: 1.5rem; padding: 1.5rem clamp(.5rem, 4vw, 3rem); animation: arrive 1s }
 h2 { font-size: 1.6rem; font-style: italic }
 h2, .prose { text-align: center }
 
-.chart { --labels: 11.5rem; display: grid; gap: .7rem; padding-right: 1rem }
+.chart { --labels: 11.5rem; --largest-mark: 2rem; display: grid; gap: .7rem; padding-right: 1rem }
 .lifeline { display: grid; grid-template-columns: var(--labels) 1fr; align-items: start }
 h3 { display: flex; align-items: center; gap: .4rem; min-height: 2rem; font-size: 1.02rem }
 h3 small { color: var(--hers); font: .75rem var(--font-sans) }
@@ -16,28 +16,32 @@ h3 small { color: var(--hers); font: .75rem var(--font-sans) }
   border-radius: 1rem;
   background: linear-gradient(90deg, #8fb0d3 var(--crossing), #f3a48f var(--crossing));
 }
+
+/* A mark is never wider than two of the sixteen years. */
 .mark {
+  --size: min(var(--largest-mark), 12cqw);
   position: absolute;
-  top: 0;
+  top: 1rem;
   z-index: 1;
   display: grid;
-  place-items: center;
-  width: 2rem;
-  height: 2rem;
-  margin-left: -1rem;
+  place-content: center;
+  width: var(--size);
+  height: var(--size);
+  margin: calc(var(--size) / -2);
   border: 2px solid var(--paper);
   border-radius: 50%;
   background: var(--tone);
   color: white;
+  font-size: calc(var(--size) / 2);
 }
 .turned, .ring { box-shadow: 0 0 0 2.5px var(--yours) }
 .ring { width: .7rem; height: .7rem; margin-inline: 3px; border-radius: 50% }
 
 /* Once a year is narrower than a mark, the earlier of two neighbors hangs below the line. */
 @container (width < 32rem) {
-  .crowded { top: 2rem }
-  .crowded::before { content: ""; position: absolute; bottom: 100%; width: 1.6px; height: 1.1rem; background: var(--tone) }
-  .years:has(.crowded)::after { content: ""; display: block; height: 3.6rem }
+  .crowded { top: calc(1.1rem + var(--size)) }
+  .crowded::before { content: ""; position: absolute; bottom: 100%; left: calc(50% - .8px); width: 1.6px; height: calc(var(--size) / 2); background: var(--tone) }
+  .years:has(.crowded)::after { content: ""; display: block; height: calc(1.1rem + 1.5 * var(--largest-mark)) }
 }
 
 .lifeline:has(.flag) { padding-top: 1.1rem }
@@ -50,14 +54,13 @@ h3 small { color: var(--hers); font: .75rem var(--font-sans) }
 .legend { display: flex; flex-wrap: wrap; justify-content: center; gap: .3rem 1.1rem; color: var(--faint-ink); font-size: .8rem }
 .legend li { display: flex; align-items: center; gap: .3rem }
 
-.figures { display: grid; grid-template-columns: repeat(auto-fit, minmax(14rem, 1fr)); gap: 1rem 2rem; padding-top: 1rem; border-top: 1px solid var(--rule); text-align: center }
+.figures { display: grid; grid-template-columns: repeat(auto-fit, minmax(min(14rem, 100%), 1fr)); gap: 1rem 2rem; padding-top: 1rem; border-top: 1px solid var(--rule); text-align: center }
 .figures strong { display: block; color: var(--hers); font: 700 1.9rem var(--serif) }
 button { justify-self: center }
 
 @media (max-width: 40rem) {
-  .chart { --labels: 0rem }
+  .chart { --labels: 0rem; --largest-mark: 1.6rem }
   .lifeline { grid-template-columns: 1fr }
   h3 { min-height: 0 }
-  .mark { scale: .8 }
-  .lifeline:has(.flag) { row-gap: 1.2rem; padding-top: 0 }
+  .lifeline:has(.flag) { row-gap: 1.5rem; padding-top: 0 }
 }

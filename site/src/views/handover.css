@@ -20,8 +20,12 @@ input { flex: none }
 
 q { display: block; font: italic 1.05rem/1.25 var(--serif) }
 small, .too-soon { color: var(--faint-ink) }
-.felt { padding: .05rem .5rem; border-radius: 1rem; background: var(--hers-wash); color: var(--hers); font-size: .75rem; font-style: normal; white-space: nowrap }
+.felt { display: inline-block; padding: .05rem .5rem; border-radius: 1rem; background: var(--hers-wash); color: var(--hers); font-size: .75rem; font-style: normal }
 
 /* The buttons stay in reach while a long list scrolls behind them. */
 dialog.handover { padding-bottom: 0; scroll-padding-bottom: 5rem }
-footer { position: sticky; bottom: 0; display: flex; justify-content: end; gap: .5rem; margin: 0; padding: .7rem 0 1rem; border-top: 1px solid var(--rule); background: white }
+footer { position: sticky; bottom: 0; display: flex; flex-wrap: wrap; justify-content: end; gap: .5rem; margin: 0; padding: .7rem 0 1rem; border-top: 1px solid var(--rule); background: white }
+
+@media (max-width: 19rem) {
+  dialog.handover { padding-inline: .75rem }
+}

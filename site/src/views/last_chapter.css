@@ -1,8 +1,8 @@
 .hourglass { height: 3px; background: var(--hers); transform-origin: left; animation: run linear }
 @keyframes run { from { scale: 0 1 } }
 
-.options { display: grid; grid-template-columns: repeat(3, 1fr); gap: 1rem; margin-top: .5rem }
-.options li { color: var(--hers); font: italic 1.05rem/1.25 var(--serif); text-align: center }
+.options { display: flex; flex-wrap: wrap; gap: 1rem; margin-top: .5rem }
+.options li { flex: 1; color: var(--hers); font: italic 1.05rem/1.25 var(--serif); text-align: center }
 .aside { margin-top: 1.5rem; color: var(--faint-ink); font-size: .85rem; text-align: center }
 
 .plain-notices p { margin-bottom: .6rem; color: var(--hers); font-size: .92rem; font-weight: 600; text-align: center }

@@ -1,4 +1,4 @@
-header { display: grid; grid-template-columns: 13.5rem 1fr 13.5rem; align-items: center; gap: .75rem; height: 4rem }
+header { display: grid; grid-template-columns: minmax(13.5rem, auto) 1fr 13.5rem; align-items: center; gap: .75rem; height: 4rem }
 hgroup { display: block }
 h1 { font-size: 1.2rem; font-style: italic; line-height: 1.2; white-space: nowrap }
 #chapter { color: var(--faint-ink); font-size: .8rem; white-space: nowrap }
@@ -13,5 +13,6 @@ button { justify-self: end; color: var(--faint-ink); font-size: .82rem; white-sp
 
 @media (max-width: 40rem) {
   header { height: auto; gap: 0; padding: .5rem 0 .6rem .4rem; grid-template-columns: 1fr auto }
+  h1, #chapter { white-space: normal }
   .road { grid-area: 2 / 1 / 3 / 3 }
 }

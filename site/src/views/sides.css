@@ -17,11 +17,11 @@ h2 { display: flex; align-items: baseline; justify-content: space-between; font-
 h2 span { overflow: hidden; padding-right: .3rem; text-overflow: ellipsis; white-space: nowrap }
 h2 small { color: inherit; font-size: 1rem }
 
-ul { display: grid; grid-area: 1 / 1 / 2 / 3; gap: .6rem; align-content: start; padding: 3.1rem .6rem .6rem }
+ul { --gutter: .6rem; display: grid; grid-area: 1 / 1 / 2 / 3; gap: .6rem; align-content: start; padding: 3.1rem var(--gutter) .6rem }
 
 .last-chance { grid-area: 2 / 1; padding: 0 .9rem .7rem; color: var(--yours); font-size: .75rem; line-height: 1.3 }
 
-.lane { --card: calc(var(--side) - 1.2rem); position: relative }
+.lane { --card: calc(var(--side) - 2 * var(--gutter)); position: relative }
 .lane::before, .lane::after { content: ""; position: absolute; inset-block: 0; width: var(--card); box-sizing: border-box; border: 1.5px dashed; border-radius: 10px; opacity: .3 }
 .lane::before { left: 0; color: var(--yours) }
 .lane::after { right: 0; color: var(--hers) }
@@ -54,6 +54,13 @@ footer button { min-height: 1.7rem; padding: 0 .35rem; gap: .15rem; background: 
 footer button:hover { background: var(--hers-wash); color: var(--hers) }
 
 .judgment { display: flex; gap: 2px; margin-left: auto }
+
+/* Two cards side by side need nearly all of a very narrow screen. */
+@container (width < 19rem) {
+  ul { --gutter: .2rem }
+  .kind { padding-inline: .3rem }
+  .side-of-page, .last-chance { padding-inline: .5rem }
+}
 
 .tokens { display: none }
 
