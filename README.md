@@ -130,7 +130,7 @@ The compiler also checks, by two lines in package.stet, that only game.stet asks
 - That "Take that back" puts the page back as it was, is in view on a phone after a decision, and works by keyboard.
 - That a double tap is one press, and never answers a question that it opened. Each kind of button is tapped at drawn places, on four screens.
 - That the last chapter leaves you where you've scrolled to, from drawn places on four screens. Below the story, that relies on the browser's scroll anchoring.
-- That each token is on its holder's half of the bar, for all 32 ways to share the kinds, at nine widths.
+- That each token is on its holder's half of the bar, and each card on its holder's side, for all 32 ways to share the kinds, at nine widths.
 - That every mark and flag of the chart can be read by touch, inside the window, and still by mouse and keyboard.
 - Saving: reloads, two tabs, a tab that has missed a save, double clicks, a save from older rules, and storage that's full, damaged or edited.
 

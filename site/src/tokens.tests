@@ -39,6 +39,7 @@ test "whoever holds which kinds, each token is whole on its holder's half, and c
     half = bar.width / 2.0
     labels = tab.bounding_boxes(css(".tokens > span"))
     tokens = tab.bounding_boxes(css(".token"))
+    cards = tab.bounding_boxes(css(".kind"))
     expect tokens.size == Kind.all.size
     for place, kind in Kind.all {
       token = tokens[place]
@@ -50,6 +51,9 @@ test "whoever holds which kinds, each token is whole on its holder's half, and c
 
       expect is_inside(token, side) and token.width >= 18.0
       expect (labels + tokens).count(other => other.overlaps(token)) == 1
+
+      // Its card, below the scene, is on the same side.
+      expect side.x <= cards[place].x and right_of(cards[place]) <= right_of(side)
     }
   }
 }
