@@ -9,11 +9,7 @@ In each scene you can **choose for her**, **advise her** or **stay quiet**. If h
     stet test           # runs the tests, some of them in Chromium
     stet release        # writes the site to site/dist
 
-It's written in Stet, whose pages are experimental. It has only been tried in Chromium.
-
-## A question for the owner
-
-Should "Take that back" undo a move on which a kind became hers? "A slip of the thumb" asks to take back the last move, but SPEC.md says that no kind returns once she has claimed it, and the ticket doesn't lift that rule. So the rule stands: a handover can't be taken back, and nor can a turn of the page on which she takes a kind.
+It's written in Stet, whose pages are experimental. It has only been tried in Chromium, with emulated touch and no real phone.
 
 ## How she works
 
