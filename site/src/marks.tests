@@ -90,17 +90,28 @@ test "the words stay through a wait, a second tap and a swipe" {
   expect tab.texts(role(:tooltip)) == words and words_fit(tab, 390, 664)
 }
 
-test "the mouse and the keyboard still get the words, in place of any that a finger left" {
+test "the mouse and the keyboard still get the words" {
   tab = open_album(five_warnings, 1280, 800)
-  first = words_on_tapping(tab, mark("money", 1))
-  second = words_on_tapping(tab, mark("money", 2))
   tab.hover(mark("money", 1))
   wait(1s)
-  expect first.size == 1 and tab.texts(role(:tooltip)) == first
+  expect tab.texts(role(:tooltip))
+    == ["Age 5: The wand that lights up. You stayed quiet. Went badly."]
 
   tab.hover(css("#album-title"))
-  expect words_on_tapping(tab, mark("money", 1)) == first
-  tab.press("tab")
+  tab.press_in(mark("money", 1), "tab")
   wait(1s)
-  expect second.size == 1 and tab.texts(role(:tooltip)) == second
+  expect tab.texts(role(:tooltip))
+    == ["Age 8: Get an advance, and skate today. You stayed quiet. Went badly."]
+}
+
+// This doesn't ask which tooltip follows. Chromium hovers a tapped mark again after a moment of
+// real time, which a test's `wait` doesn't pass.
+test "the words that a finger left give way to the mouse and the keyboard" {
+  by_mouse = each(true, false)
+  tab = open_album(five_warnings, 1280, 800)
+  _ = words_on_tapping(tab, mark("money", 2))
+  tab.hover(css("#album-title"))
+  expect tab.count(css("#tapped-tip")) == 1
+  if by_mouse { tab.hover(mark("money", 1)) } else { tab.press("tab") }
+  expect tab.count(css("#tapped-tip")) == 0
 }
