@@ -76,12 +76,13 @@ test "each mark and flag can be tapped in turn, and says what it says to a mouse
 
 test "the words stay through a wait, a second tap and a swipe" {
   tab = open_album(five_warnings, 390, 664)
+  scroll_until(tab, mark("time", 5), 150.0)
   words = words_on_tapping(tab, mark("time", 5))
   wait(20s)
   expect words.size == 1 and words_on_tapping(tab, mark("time", 5)) == words
 
-  tab.finger_down(css(".legend"), 20.0, 10.0)
-  tab.finger_move(css(".legend"), 20.0, -500.0)
+  tab.finger_down(css(".figures"), 20.0, 200.0)
+  tab.finger_move(css(".figures"), 20.0, -300.0)
   tab.finger_up()
   wait(1s)
   expect middle_of(tab, mark("time", 5)).y < 0.0
