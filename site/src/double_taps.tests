@@ -71,7 +71,15 @@ fn reachable(tab: BrowserTab) -> List<BoundingBox> {
 
 // All that a press could change: the words, the save, the warning that's picked and the scroll.
 fn state_of(tab: BrowserTab) -> (Text, Text?, F64) {
-  (tab.screen(), tab.stored(:local, "childhood"), tab.bounding_box(css("body")).y)
+  var words = tab.screen()
+
+  // A test's browser has a mouse too, and may show its tooltip for a mark that scrolls under a
+  // finger. That's no press, as the words of a mark that's tapped would be.
+  for tooltip in tab.texts(css(".floating-panel:not(#tapped-tip)")) {
+    words = words.replace(" {tooltip}\n", "\n")
+  }
+
+  (words, tab.stored(:local, "childhood"), tab.bounding_box(css("body")).y)
 }
 
 fn spot_in(box: BoundingBox, edit dice: random.Rng) -> Spot {
