@@ -76,6 +76,11 @@ To recall another pick, add it to rules/past.stet, write the second wording, and
 
 - A save that's cut by hand, or reloaded after storage has filled, rewinds the story, so a kind can come back to you, and the last move that was saved can be taken back. Preventing that would take a server.
 - A save is a list of moves that's replayed by the current rules. One from older rules opens and can be played to its end, but may replay differently, since a move that's no longer allowed is skipped. A version of the page from before warnings can't read a save that has one. One from before "Take that back" reads every save, but drops the note that you've just gone back.
+- A damaged save opens at the cover without a word.
+- After a failed save, two tabs can part for good.
+- Forced colors hide the colorings, the leaves and the chart's outcomes.
+- On a phone held sideways, a page opens at its picture, with its words below the window.
+- A second tap in about the outermost pixel of a button can count as a new press.
 
 ## What's proved
 
