@@ -1,5 +1,6 @@
-import test_tabs { css }
+import test_tabs { css, wait }
 import ./playing { open_after, open_book, stay_quiet_until }
+import ./rules/habits { Kind }
 import ./story/first_chapter
 
 with test_tabs
@@ -122,4 +123,24 @@ test "an advance for the skates costs her six Saturdays, and there's no jar" {
   tab.click("Choose for her: Get an advance, and skate today")
   expect tab.has_text(css(".result"), "six Saturdays with no allowance")
   expect not tab.has_text(css(".result"), "jar")
+}
+
+test "you can hand everything over in the first scene, and she rides on without you" {
+  tab = open_book()
+  for kind in reverse Kind.all {
+    tab.click("Hand over {kind.name}")
+    tab.click("Let go")
+  }
+
+  expect tab.texts(css(".news p")).map(news => news.cut_last(' ').1 else "")
+    == ["clothes.", "friends.", "routes.", "money.", "time."]
+  stay_quiet_until(tab, "Seven in the Morning")
+  wait(3m)
+  expect tab.texts(css("#scene-title")) == ["She Doesn’t Call"]
+  expect tab.attribute(css(".road .runner"), "style") == "left: 0%;"
+  expect tab.attribute(css(".road .rider"), "style") == "left: 100%;"
+  expect tab.texts(css("#album .prose"))
+    == ["You handed over everything before she had to take it."]
+  expect tab.texts(css(".lifeline small")) == List.filled(5, "hers at 3")
+  expect tab.texts(css(".figures strong")) == ["0 of 5", "23", "0 of 5"]
 }

@@ -1,5 +1,5 @@
 import test_tabs { BrowserTab, css }
-import ../playing { open_after }
+import ../playing { open_after, open_book }
 
 // Something that's drawn for an option, as a selector, and a word from that option's label. Only a
 // `match` ties a scene to its picture, and only their order ties the drawings to the words.
@@ -53,4 +53,12 @@ test "each scene has its own picture, with each option drawn in the place of its
 
   // If another scene's landmarks fit too, a swap of the two could go unnoticed.
   expect Scene.all.filter(other => shows_picture_of(tab, other)) == [scene]
+}
+
+test "a screen reader is told what there is to pick from, and then what was picked" with test_tabs {
+  tab = open_book()
+  expect tab.name_of(css(".picture"))
+    == "The Sock Drawer. She is 3, and has three things to pick from."
+  tab.click("Advise: Two odd wool socks")
+  expect tab.name_of(css(".picture")) == "She stands by what was picked: Two odd wool socks."
 }

@@ -27,3 +27,11 @@ test "the longest name fits a small phone" {
   tab.click("Take hold of the seat")
   expect not tab.overflows_horizontally(css("html"))
 }
+
+test "a name that looks like markup is shown as it was typed" {
+  tab = open_tab("/")
+  tab.type("Her name", "<b>Jo</b>")
+  tab.click("Take hold of the seat")
+  expect tab.texts(css(".side-of-page.hers h2 span")) == ["<b>Jo</b>’s"]
+  expect tab.texts(css("#notebook-title")) == ["What <b>Jo</b> has to go on"]
+}

@@ -186,3 +186,17 @@ test "each of the six endings can be reached, and isn't given away early" {
   expect (tab.count(css(".connection")) == 1) == (parent is :patient | :wise)
   expect (tab.count(css(".note")) == 1) == (parent is :fashionable | :fussing)
 }
+
+test "the last picture says what she decided, and the ending stays if you don't raise another" {
+  tab = open_after(:quiet, game => game.stage == :by_the_phone)
+  expect tab.texts(css("#scene-title")) == ["Ten at Night"]
+  expect tab.name_of(css(".evening")) == "Two lit rooms, far apart. She is looking at her phone."
+  wait(1m)
+  expect tab.is_visible("Looking back") and not tab.is_visible("Start over")
+  expect tab.name_of(css(".evening")) == "Two rooms far apart, with only stars between them."
+  expect tab.texts(css("#chapter")) == ["The End"]
+  tab.click("Raise another")
+  expect tab.is_visible("Start over?")
+  tab.press("escape")
+  expect tab.texts(css("#scene-title")) == ["She Doesn’t Call"] and tab.is_focused("Raise another")
+}

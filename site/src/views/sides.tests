@@ -133,3 +133,36 @@ test "a kind that she already wants goes at the next page" {
   tab.click("Turn the page")
   expect tab.texts(css("#card-friends .holder")) == ["She took it at 9"]
 }
+
+test "no card can be handed over while you could still put a result right" {
+  tab = open_book()
+  tab.click("Stay quiet")
+  expect tab.is_visible("You could still put this right.") and tab.count(css(".kind button")) == 0
+  tab.click("Produce the spare pair")
+  expect tab.texts(css(".kind button")) == List.filled(5, "Hand over")
+}
+
+test "once you hand over a kind that you have just chosen in, she no longer wants it sooner" {
+  tab = open_book()
+  tab.click("Choose for her: Two odd wool socks")
+  expect tab.is_visible("She’ll want clothes for herself sooner: at 7.")
+  hand_over(tab, "clothes")
+  expect tab.has_text(css(".decided"), "You chose for her")
+  expect tab.texts(css(".changes li")) == ["She puts it down to you, and learns nothing."]
+  expect tab.texts(css(".tag")) == ["Age 3 · Clothes · hers to decide"]
+  expect tab.texts(css("#card-clothes .holder")) == ["You handed it over at 3"]
+}
+
+test "she can take two kinds on one turn of the page, and says so of each" {
+  tab = open_book()
+  stay_quiet_until(tab, "Theo and the Volcano")
+  tab.click("Choose for her: Tell him that she’s furious")
+  tab.click("Turn the page")
+  expect tab.texts(css("#scene-title")) == ["The Sign-Up Sheets"]
+  expect tab.texts(css(".news p")) == [
+    "I can dress MYSELF. She has taken over clothes.",
+    "You don’t get to pick my friends. She has taken over friends.",
+  ]
+  expect tab.texts(css(".side-of-page h2")) == ["Yours 3", "Wren’s 2"]
+  expect not tab.is_visible("Take that back")
+}
