@@ -1,7 +1,8 @@
 import test_tabs { css, wait }
-import ./playing { open_after, open_book, stay_quiet_until }
 import ./rules/habits { Kind }
 import ./story/first_chapter
+import ./test_helpers/playing { open_book, stay_quiet_until }
+import ./test_helpers/saves { open_after }
 
 with test_tabs
 

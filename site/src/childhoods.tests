@@ -2,10 +2,10 @@
 // the plot as given and reads her picks off the page. It calls none of the rules' functions.
 import random
 import test_tabs { BrowserTab, css, wait }
-import ./playing { open_book }
 import ./rules/habits { Habit, Kind }
 import ./rules/plot { Scene, outcome_of }
 import ./story/sayings { saying }
+import ./test_helpers/playing { open_book }
 
 data Standing {
   wanted_at: Int,

@@ -1,6 +1,6 @@
 // Later scenes, as a parent reads them after making or missing an earlier pick.
 import test_tabs { BrowserTab, css, wait }
-import ./playing { advise, open_book, stay_quiet_until }
+import ./test_helpers/playing { advise, open_book, stay_quiet_until }
 
 with test_tabs
 

@@ -1,8 +1,9 @@
 // Two taps within half a second, both where one button stood, are one press of it.
 import random
 import test_tabs { BoundingBox, BrowserTab, css, open_tab, wait }
-import ./fingers { Spot, scroll_until }
-import ./playing { open_after, open_book }
+import ./test_helpers/playing { open_book }
+import ./test_helpers/saves { open_after, saved_text }
+import ./test_helpers/touch { Spot, scroll_until }
 
 with test_tabs
 
@@ -24,9 +25,9 @@ test "a double tap on Raise another doesn't answer the question that it opens" {
   tab = open_after(:quiet, game => game.stage == :over)
   tab.resize(390, 664)
   wait(2s)
-  childhood = tab.stored(:local, "childhood")
+  childhood = saved_text(tab)
   double_tap(tab, "Raise another", 379.0, 216.0, 246.0)
-  expect tab.is_visible("Start over?") and tab.stored(:local, "childhood") == childhood
+  expect tab.is_visible("Start over?") and saved_text(tab) == childhood
   tab.tap("Forget it, and start over")
   expect tab.is_visible("Take hold of the seat")
 }
@@ -79,7 +80,7 @@ fn state_of(tab: BrowserTab) -> (Text, Text?, F64) {
     words = words.replace(" {tooltip}\n", "\n")
   }
 
-  (words, tab.stored(:local, "childhood"), tab.bounding_box(css("body")).y)
+  (words, saved_text(tab), tab.bounding_box(css("body")).y)
 }
 
 fn spot_in(box: BoundingBox, edit dice: random.Rng) -> Spot {

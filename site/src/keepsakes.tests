@@ -1,7 +1,6 @@
 // A keepsake is something that only certain picks bring into her life. Later words and pictures may
 // recall it only in a childhood where one of those was made.
 import test_tabs { css }
-import ./playing { open_with }
 import ./rules/game { Game, Move, replay }
 import ./rules/habits { Pick }
 import ./rules/parents { random_moves }
@@ -10,6 +9,7 @@ import ./rules/plot { Scene }
 import ./story/endings { ending_of }
 import ./story/retelling { retelling }
 import ./story/telling { telling }
+import ./test_helpers/saves { open_with }
 
 // `recalled_in` has the titles of the later pages that speak of it, if she has it.
 table Keepsake | word: Str     | scene: Scene | picks: List<Pick> | recalled_in: List<Text> = [] {

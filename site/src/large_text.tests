@@ -1,13 +1,12 @@
 // Nothing is cut off or covered. A test can't enlarge the browser's text, but the page is measured
 // in rems, so 240 pixels with the usual text is laid out as 360 is with text of 24.
-import json
 import test_tabs { BrowserTab, css, open_tab, wait }
-import ./fingers { is_inside }
-import ./playing { open_after, open_book }
 import ./rules/game { replay }
 import ./rules/habits { Kind }
 import ./rules/parents { random_moves }
-import ./session { Daughter, Saved }
+import ./test_helpers/playing { open_book }
+import ./test_helpers/saves { open_after, save_of, write_save }
+import ./test_helpers/touch { is_inside }
 
 with test_tabs
 
@@ -62,10 +61,9 @@ test "on every page of a drawn childhood, nothing is cut off or covered, or scro
   tab.resize(widths[seed], 2000)
   expect_whole(tab, ".cover")
 
-  daughter = Daughter { name: "Wilhelmina-Annabelle", coloring: :tan }
   moves = random_moves(seed, gives_warnings: true)
   for played in 0..=moves.size {
-    tab.store(:local, "childhood", json.encode(Saved { daughter, moves: moves[..played] }))
+    write_save(tab, save_of(moves[..played], name: "Wilhelmina-Annabelle"))
     expect not tab.overflows_horizontally(css("html"))
     for frame in ["header", "article", "#album", ".diary", ".notebook"] { expect_whole(tab, frame) }
     expect_whole(tab, "#card-{replay(moves[..played]).scene.kind().name}")

@@ -1,10 +1,10 @@
 // Reading the marks and flags of "Looking back", by touch as well as by mouse and keyboard.
 import test_tabs { BoundingBox, BrowserTab, css, role, wait }
-import ./fingers { is_inside, middle_of, scroll_until }
-import ./playing { open_with }
 import ./rules/habits { Habit, Kind }
 import ./rules/parents { Parent }
 import ./rules/plot { Scene }
+import ./test_helpers/saves { open_with }
+import ./test_helpers/touch { is_inside, middle_of, scroll_until }
 
 with test_tabs
 

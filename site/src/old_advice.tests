@@ -1,6 +1,6 @@
 // What she makes of advice that you gave in an earlier scene.
 import test_tabs { BrowserTab, css, wait }
-import ./playing { advise, open_book, stay_quiet_until }
+import ./test_helpers/playing { advise, open_book, stay_quiet_until }
 
 with test_tabs
 

@@ -1,9 +1,9 @@
 // On a phone the page is several screens long, so you've always scrolled by the time that you
 // press.
 import test_tabs { BrowserTab, css, open_tab, wait }
-import ./playing { open_after, open_with }
 import ./rules/parents { Parent }
 import ./rules/plot { Scene }
+import ./test_helpers/saves { open_after, open_with }
 
 with test_tabs
 

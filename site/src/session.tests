@@ -1,7 +1,7 @@
 import json
 import test_tabs { BrowserTab, css, open_tab, wait }
-import ./playing { open_after, open_book, open_with, stay_quiet, stay_quiet_until }
-import ./rules/game { Move }
+import ./test_helpers/playing { open_book, stay_quiet, stay_quiet_until }
+import ./test_helpers/saves { open_after, open_with, open_with_text }
 
 with test_tabs
 
@@ -38,13 +38,9 @@ test "two tabs share one step back" {
 }
 
 test "a save from before there was a way back has one step back, like any other" {
-  tab = open_tab("/")
-  tab.store(
-    :local,
-    "childhood",
-    `{"daughter":{"name":"Jo","coloring":"tan"},"moves":["stay_quiet","step_in"]}`,
+  tab = open_with_text(
+    `{"daughter":{"name":"Jo","coloring":"tan"},"moves":["stay_quiet","step_in"]}`
   )
-  tab.reload()
   tab.click("Take that back")
   expect tab.is_visible("Produce the spare pair") and not tab.is_visible("Take that back")
 }
@@ -81,13 +77,9 @@ test "a question about one daughter doesn't cost you the next, or any of her kin
 }
 
 test "a save that has been edited can't take a kind back" {
-  tab = open_tab("/")
-  tab.store(
-    :local,
-    "childhood",
-    `{"daughter":{"name":"Jo","coloring":"tan"},"moves":[{"hand_over":"clothes"},{"choose":2}]}`,
+  tab = open_with_text(
+    `{"daughter":{"name":"Jo","coloring":"tan"},"moves":[{"hand_over":"clothes"},{"choose":2}]}`
   )
-  tab.reload()
   expect tab.texts(css(".kind.hers h3")) == ["Clothes"] and tab.is_visible("Stay quiet")
 }
 
@@ -106,13 +98,7 @@ test "nor can it add a warning, change one, or give one against something that s
 }
 
 test "a save that can't be read opens at the cover" {
-  tab = open_tab("/")
-  tab.store(
-    :local,
-    "childhood",
-    `{"daughter":{"name":"Jo","coloring":"tan"},"moves":[{"choose":7}]}`,
-  )
-  tab.reload()
+  tab = open_with_text(`{"daughter":{"name":"Jo","coloring":"tan"},"moves":[{"choose":7}]}`)
   tab.click("Take hold of the seat")
   expect tab.is_visible("Stay quiet")
 }

@@ -1,9 +1,9 @@
 // Whatever another tab has saved, this one may change only the childhood that it showed you.
 import json
 import test_tabs { open_tab }
-import ./playing { open_after }
 import ./rules/game { Game }
 import ./session { Daughter, Saved }
+import ./test_helpers/saves { open_after, saved_in, saved_text, write_save }
 
 with test_tabs
 
@@ -37,7 +37,6 @@ fn OtherTab.leaves(self, shown: Saved) -> Saved {
   }
 }
 
-// A tab that's frozen, or has been left by Back, doesn't hear of a save.
 test "a press changes nothing that another tab has saved since you looked" {
   deed = Deed.all[each(0..Deed.all.size)]
   other = OtherTab.all[each(0..OtherTab.all.size)]
@@ -55,12 +54,11 @@ test "a press changes nothing that another tab has saved since you looked" {
     open_after(:quiet, game => deed.is_offered(game))
   }
 
-  shown = json.decode<Saved>(tab.stored(:local, "childhood") else "\{}")
-  newer = json.encode(other.leaves(shown))
+  newer = other.leaves(if deed == :beginning { Saved {} } else { saved_in(tab) })
   last_press = deed.presses[deed.presses.size - 1]
   if deed.presses.size == 2 { tab.click(deed.presses[0]) }
   expect tab.is_visible(last_press)
-  tab.store(:local, "childhood", newer, is_heard: is_heard)
+  write_save(tab, newer, is_heard: is_heard)
   if not is_heard or tab.is_visible(last_press) { tab.click(last_press) }
-  expect tab.stored(:local, "childhood") == newer
+  expect saved_text(tab) == json.encode(newer)
 }

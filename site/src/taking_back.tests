@@ -1,9 +1,10 @@
 // "Take that back", as a parent sees it on the page.
-import test_tabs { BrowserTab, css, open_tab, wait }
-import ./playing {
-  advise, hand_over_warning_against, open_after, open_book, stay_quiet, stay_quiet_until,
-}
+import test_tabs { css, open_tab, wait }
 import ./rules/plot { Scene, outcome_of }
+import ./test_helpers/playing {
+  advise, hand_over_warning_against, open_book, stay_quiet, stay_quiet_until,
+}
+import ./test_helpers/saves { open_after }
 
 with test_tabs
 

@@ -1,7 +1,7 @@
 // Reaching "Take that back" by thumb and by keyboard, and never by accident.
 import test_tabs { css, wait }
-import ./fingers { Spot, middle_of, scroll_until }
-import ./playing { open_book }
+import ./test_helpers/playing { open_book }
+import ./test_helpers/touch { Spot, middle_of, scroll_until }
 
 with test_tabs
 

@@ -1,10 +1,10 @@
 // The bar above the picture, which shows who holds each kind on a narrow screen.
-import json
 import test_tabs { BoundingBox, css, wait }
-import ./fingers { is_inside }
-import ./playing { open_book }
+import ./rules/game { Move }
 import ./rules/habits { Kind }
-import ./session { Daughter, Saved }
+import ./test_helpers/playing { open_book }
+import ./test_helpers/saves { save_of, write_save }
+import ./test_helpers/touch { is_inside }
 
 with test_tabs
 
@@ -28,13 +28,11 @@ test "whoever holds which kinds, each token is whole on its holder's half, and c
   tab = open_book()
   tab.set_reduced_motion(true)
   tab.resize(width, 568)
-  daughter = Daughter { name: "Wren", coloring: :tan }
 
   // Each bit of this number says whether one kind is hers.
   for holders in 0..32 {
     hers = Kind.all.filter(kind => (holders >> Int(kind)) & 1 == 1)
-    saved = Saved { daughter, moves: hers.map(kind => :hand_over(kind)) }
-    tab.store(:local, "childhood", json.encode(saved))
+    write_save(tab, save_of(hers.map(kind => Move.hand_over(kind))))
     bar = tab.bounding_box(css(".tokens"))
     half = bar.width / 2.0
     labels = tab.bounding_boxes(css(".tokens > span"))

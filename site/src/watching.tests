@@ -1,9 +1,9 @@
 // Once the last chapter has opened, the page never scrolls by itself.
 import random
 import test_tabs { BoundingBox, BrowserTab, css, wait }
-import ./fingers { scroll_until }
-import ./playing { open_after }
 import ./rules/parents { Parent }
+import ./test_helpers/saves { open_after, saved_text }
+import ./test_helpers/touch { scroll_until }
 
 with test_tabs
 
@@ -24,8 +24,8 @@ fn top_of(tab: BrowserTab, selector: Str) -> F64 { tab.bounding_box(css(selector
 // Waits for the clock's next move, and returns false if it has made its last.
 fn watch_a_page(tab: BrowserTab) -> Bool {
   if tab.is_visible("Look back") { return false }
-  saved = tab.stored(:local, "childhood")
-  while tab.stored(:local, "childhood") == saved { wait(3s) }
+  saved = saved_text(tab)
+  while saved_text(tab) == saved { wait(3s) }
   wait(2s)
   true
 }

@@ -1,5 +1,6 @@
 import test_tabs { BrowserTab, css }
-import ../playing { open_after, open_book }
+import ../test_helpers/playing { open_book }
+import ../test_helpers/saves { open_after }
 
 // Something that's drawn for an option, as a selector, and a word from that option's label. Only a
 // `match` ties a scene to its picture, and only their order ties the drawings to the words.

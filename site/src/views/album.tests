@@ -1,7 +1,7 @@
 import test_tabs { css, wait }
-import ../playing { open_after, open_with }
 import ../rules/game { replay }
 import ../rules/parents { Parent }
+import ../test_helpers/saves { open_after, open_with }
 
 with test_tabs
 

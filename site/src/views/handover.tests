@@ -1,5 +1,6 @@
 import test_tabs { BrowserTab, css, open_tab, wait }
-import ../playing { hand_over_warning_against, open_after, open_book, stay_quiet_until }
+import ../test_helpers/playing { hand_over_warning_against, open_book, stay_quiet_until }
+import ../test_helpers/saves { open_after, saved_text }
 
 with test_tabs
 
@@ -41,11 +42,11 @@ test "a result that she was spared, or that you chose, isn't marked as felt" {
 
 test "backing out changes nothing, and forgets the warning that you had picked" {
   tab = open_book()
-  saved = tab.stored(:local, "childhood")
+  saved = saved_text(tab)
   tab.click("Hand over clothes")
   tab.click(css(".saying small", text: "The sparkly party socks"))
   if each(true, false) { tab.click("Not yet") } else { tab.press("escape") }
-  expect tab.stored(:local, "childhood") == saved and tab.is_focused("Hand over clothes")
+  expect saved_text(tab) == saved and tab.is_focused("Hand over clothes")
   tab.click("Hand over clothes")
   tab.click("Let go")
   expect tab.texts(css(".kind.hers h3")) == ["Clothes"] and warnings_on_cards(tab).is_empty()

@@ -1,9 +1,8 @@
-import json
 import random
-import test_tabs { BrowserTab, css, open_tab, wait }
-import ../playing { open_after }
+import test_tabs { css, open_tab, wait }
 import ../rules/parents { Parent }
 import ../session { Daughter, Saved }
+import ../test_helpers/saves { open_after, saved_in, write_save }
 
 with test_tabs
 
@@ -61,13 +60,9 @@ test "the clock doesn't stop in a tab that has missed a save" {
   tab = open_after(:quiet, game => game.scene == :tram)
   daughter = Daughter { name: "Jo", coloring: :fair }
   newer = Saved { daughter, moves: Parent.wise.moves_until(game => game.scene == :tram) }
-  tab.store(:local, "childhood", json.encode(newer), is_heard: false)
+  write_save(tab, newer, is_heard: false)
   wait(3m)
   expect tab.texts(css("#scene-title")) == ["She Calls for Help"]
-}
-
-fn saved_in(tab: BrowserTab) -> Saved {
-  json.decode<Saved>(tab.stored(:local, "childhood") else panic("nothing is saved"))
 }
 
 // Five scenes of two pages each, then the phone, and then her last word.
@@ -88,8 +83,7 @@ test "however you come and go, you get each page's whole time, and her day ends"
       if is_watching { tab.show() } else { tab.hide() }
     } else if dice.below(40) == 0 {
       daughter = Daughter { name: "Jo {page}", coloring: :fair }
-      missed = json.encode(Saved { ..saved_in(tab), daughter })
-      tab.store(:local, "childhood", missed, is_heard: false)
+      write_save(tab, Saved { ..saved_in(tab), daughter }, is_heard: false)
     }
 
     wait(1s)

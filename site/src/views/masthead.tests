@@ -1,7 +1,8 @@
 import test_tabs { css }
-import ../playing { open_after, open_book }
 import ../rules/game { replay }
 import ../rules/parents { Parent }
+import ../test_helpers/playing { open_book }
+import ../test_helpers/saves { open_after }
 
 test "the masthead says where you are" with test_tabs {
   tab = open_after(:quiet, game => game.scene == :hike)

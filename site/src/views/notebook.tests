@@ -1,5 +1,8 @@
 import test_tabs { css }
-import ../playing { hand_over_warning_against, open_after, open_book, stay_quiet, stay_quiet_until }
+import ../test_helpers/playing {
+  hand_over_warning_against, open_book, stay_quiet, stay_quiet_until,
+}
+import ../test_helpers/saves { open_after }
 
 with test_tabs
 

@@ -1,6 +1,6 @@
 import test_tabs { BrowserTab, css, wait }
-import ../playing { open_after, open_book, stay_quiet_until }
-import ../rules/habits { Kind }
+import ../test_helpers/playing { open_book, stay_quiet_until }
+import ../test_helpers/saves { open_after }
 
 with test_tabs
 

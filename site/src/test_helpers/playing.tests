@@ -1,9 +1,5 @@
 // Steps that the page's tests share.
-import json
 import test_tabs { BrowserTab, css, open_tab }
-import ./rules/game { Game, Move }
-import ./rules/parents { Parent }
-import ./session { Daughter, Saved }
 
 pub fn open_book() -> BrowserTab {
   tab = open_tab("/")
@@ -35,18 +31,4 @@ pub fn stay_quiet_until(tab: BrowserTab, title: Str) {
     if tab.is_visible("Stay quiet") { stay_quiet(tab) }
     tab.click("Turn the page")
   }
-}
-
-// Opens the book where a parent's play has brought it.
-pub fn open_after(parent: Parent, is_done: fn(Game) -> Bool) -> BrowserTab {
-  open_with(parent.moves_until(is_done))
-}
-
-pub fn open_with(moves: [Move]) -> BrowserTab {
-  tab = open_tab("/")
-  daughter = Daughter { name: "Wren", coloring: :tan }
-  saved = Saved { daughter, moves }
-  tab.store(:local, "childhood", json.encode(saved))
-  tab.reload()
-  tab
 }
