@@ -1,7 +1,7 @@
 import test_tabs { css, wait }
 import ./rules/habits { Kind }
 import ./story/first_chapter
-import ./test_helpers/playing { open_book, stay_quiet_until }
+import ./test_helpers/playing { hand_over, open_book, stay_quiet_until }
 import ./test_helpers/saves { open_after }
 
 with test_tabs
@@ -128,11 +128,7 @@ test "an advance for the skates costs her six Saturdays, and there's no jar" {
 
 test "you can hand everything over in the first scene, and she rides on without you" {
   tab = open_book()
-  for kind in reverse Kind.all {
-    tab.click("Hand over {kind.name}")
-    tab.click("Let go")
-  }
-
+  for kind in reverse Kind.all { hand_over(tab, kind.name) }
   expect tab.texts(css(".news p")).map(news => news.cut_last(' ').1 else "")
     == ["clothes.", "friends.", "routes.", "money.", "time."]
   stay_quiet_until(tab, "Seven in the Morning")

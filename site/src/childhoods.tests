@@ -3,9 +3,10 @@
 import random
 import test_tabs { BrowserTab, css, wait }
 import ./rules/habits { Habit, Kind }
+import ./rules/parents { option_going }
 import ./rules/plot { Scene, outcome_of }
 import ./story/sayings { saying }
-import ./test_helpers/playing { open_book }
+import ./test_helpers/playing { open_book, take_that_back }
 
 data Standing {
   wanted_at: Int,
@@ -93,7 +94,7 @@ fn slip(tab: BrowserTab, buttons: [Text], edit dice: random.Rng) {
   before = tab.screen().replace("[Take that back] ", "")
   tab.click(buttons[dice.below(buttons.size)])
   if dice.below(4) == 0 { tab.reload() }
-  tab.click("Take that back")
+  tab.click(take_that_back)
   if dice.below(4) == 0 { tab.reload() }
   expect tab.screen() == before
 }
@@ -119,8 +120,7 @@ fn play_scene(
   }
 
   leaning = tab.texts(css(".leaning strong"))[0]
-  best =
-    scene.options.find_where(option => outcome_of(option) == :well) else panic("none goes well")
+  best = option_going(scene, :well)
   label = labels[if dice.below(2) < skill { best } else { dice.below(3) }]
   chooses = dice.below(4) == 0 and not standing.is_hers()
   advises = not chooses and dice.below(4) > 0
@@ -202,10 +202,10 @@ test "the page follows the rules through a random childhood, to her call" with t
     }
 
     has_none_crossed = model.count(standing => standing.is_hers()) == kinds_she_had
-    expect tab.is_visible("Take that back") == (scene != :socks and has_none_crossed)
+    expect tab.is_visible(take_that_back) == (scene != :socks and has_none_crossed)
     play_scene(tab, scene, seed % 3, has_slips, edit model[Int(scene.options[0].kind)], edit dice)
     expect_cards(tab, model, scene.age)
-    expect tab.is_visible("Take that back")
+    expect tab.is_visible(take_that_back)
     next = Scene.all[Int(scene) + 1]
     is_final = next == :sleet
       or model.any(standing => not standing.is_hers() and standing.wanted_at <= next.age)

@@ -1,13 +1,12 @@
 // Two taps within half a second, both where one button stood, are one press of it.
 import random
 import test_tabs { BoundingBox, BrowserTab, css, open_tab, wait }
-import ./test_helpers/playing { open_book }
+import ./rules/parents { is_over }
+import ./test_helpers/playing { open_book, take_that_back }
 import ./test_helpers/saves { open_after, saved_text }
 import ./test_helpers/touch { Spot, scroll_until }
 
 with test_tabs
-
-const take_back = "Take that back"
 
 // Brings the button's middle `y` pixels down the window, and taps it twice at that height.
 fn double_tap(tab: BrowserTab, button: Str, y: F64, first_x: F64, second_x: F64) {
@@ -22,7 +21,7 @@ fn double_tap(tab: BrowserTab, button: Str, y: F64, first_x: F64, second_x: F64)
 }
 
 test "a double tap on Raise another doesn't answer the question that it opens" {
-  tab = open_after(:quiet, game => game.stage == :over)
+  tab = open_after(:quiet, is_over)
   tab.resize(390, 664)
   wait(2s)
   childhood = saved_text(tab)
@@ -39,12 +38,13 @@ test "a wide double tap turns the page once, and leaves the result of advice to 
   tab.click("Advise: Two odd wool socks")
   wait(1s)
   double_tap(tab, "Turn the page", 351.0, 336.0, second_x)
-  expect tab.texts(css("#scene-title")) == ["Three Ways to the Park"] and tab.is_visible(take_back)
+  expect tab.texts(css("#scene-title")) == ["Three Ways to the Park"]
+    and tab.is_visible(take_that_back)
 
   double_tap(tab, "Advise: The sidewalk, as usual", 395.0, 340.0, 310.0)
   expect tab.texts(css(".decided strong")) == ["The sidewalk, as usual"]
   expect tab.texts(css(".outcome")) == ["So-so"]
-  tab.tap(take_back)
+  tab.tap(take_that_back)
   expect tab.is_visible("Advise: The sidewalk, as usual")
 }
 
@@ -56,9 +56,9 @@ test "a wide double tap on Take that back makes no new move" {
     wait(1s)
   }
 
-  double_tap(tab, take_back, 255.0, 745.0, 715.0)
+  double_tap(tab, take_that_back, 255.0, 745.0, 715.0)
   expect tab.texts(css(".decided strong")) == ["Two odd wool socks"]
-  expect not tab.is_visible(take_back)
+  expect not tab.is_visible(take_that_back)
 }
 
 const controls = "button, label:has([type=radio])"
@@ -106,17 +106,24 @@ fn open_at(start: Int) -> (BrowserTab, List<Text>) {
     0 => (open_tab("/"), ["Take hold of the seat", "Start over", "Keep it", "Stay quiet"])
     1 => (
       open_after(:quiet, game => game.stage is :wobbling(_)),
-      ["Produce the spare pair", take_back, "Stay close, and let her feel it", "Turn the page"],
+      [
+        "Produce the spare pair",
+        take_that_back,
+        "Stay close, and let her feel it",
+        "Turn the page",
+      ],
     )
     2 => (
       open_after(:quiet, game => game.scene == :park),
-      ["Choose for her: The sidewalk, as usual", take_back, "Advise: Wherever that duck is going"],
+      [
+        "Choose for her: The sidewalk, as usual",
+        take_that_back,
+        "Advise: Wherever that duck is going",
+      ],
     )
     3 => (open_book(), ["Hand over clothes", "Not yet", "Hand over routes", "Let go"])
-    else => (
-      open_after(:quiet, game => game.stage == :over),
-      ["Look back", "Raise another", "Forget it, and start over"],
-    )
+    else =>
+      (open_after(:quiet, is_over), ["Look back", "Raise another", "Forget it, and start over"])
   }
 }
 
@@ -162,7 +169,7 @@ test "a quick tap on a button somewhere else still counts" {
 }
 
 test "drumming on Raise another never answers its question" {
-  tab = open_after(:quiet, game => game.stage == :over)
+  tab = open_after(:quiet, is_over)
   tab.resize(390, 664)
   wait(2s)
   scroll_until(tab, "Raise another", 379.0)

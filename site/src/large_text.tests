@@ -3,7 +3,7 @@
 import test_tabs { BrowserTab, css, open_tab, wait }
 import ./rules/game { replay }
 import ./rules/habits { Kind }
-import ./rules/parents { random_moves }
+import ./rules/parents { is_over, random_moves }
 import ./test_helpers/playing { open_book }
 import ./test_helpers/saves { open_after, save_of, write_save }
 import ./test_helpers/touch { is_inside }
@@ -26,7 +26,7 @@ test "at 240 pixels, the longest button, the book's title and Start over can all
 }
 
 test "at 240 pixels, Looking back is inside its sheet, with all 25 marks and the age 19" {
-  tab = open_after(:quiet, game => game.stage == :over)
+  tab = open_after(:quiet, is_over)
   tab.resize(240, 480)
   wait(2s)
   expect tab.bounding_boxes(css(".mark")).size == 25 and is_on_sheet(tab, css(".mark"), "#album")

@@ -1,7 +1,7 @@
 // On a phone the page is several screens long, so you've always scrolled by the time that you
 // press.
 import test_tabs { BrowserTab, css, open_tab, wait }
-import ./rules/parents { Parent }
+import ./rules/parents { Parent, is_over }
 import ./rules/plot { Scene }
 import ./test_helpers/saves { open_after, open_with }
 
@@ -41,7 +41,7 @@ test "beginning and handing over take you to the top, upright or sideways" {
 }
 
 test "the album opens at its title, and another daughter at the top of the cover" {
-  tab = open_after(:quiet, game => game.stage == :over)
+  tab = open_after(:quiet, is_over)
   tab.resize(360, 640)
   scroll_down_and_press(tab, ["Look back"])
   expect is_in_view(tab, "#album-title", 640)
@@ -53,7 +53,7 @@ test "the album opens at its title, and another daughter at the top of the cover
 }
 
 test "her lessons stay on their cards" {
-  tab = open_after(:wise, game => game.stage == :over)
+  tab = open_after(:wise, is_over)
   tab.resize(320, 640)
   wait(3s)
   expect not tab.overflows_horizontally(css(".kind"))

@@ -1,6 +1,6 @@
 import json
 import test_tabs { BrowserTab, css, open_tab, wait }
-import ./test_helpers/playing { open_book, stay_quiet, stay_quiet_until }
+import ./test_helpers/playing { hand_over, open_book, stay_quiet, stay_quiet_until, take_that_back }
 import ./test_helpers/saves { open_after, open_with, open_with_text }
 
 with test_tabs
@@ -29,20 +29,20 @@ test "two tabs share one step back" {
   other = open_tab("/")
   one.click("Stay quiet")
   one.click("Produce the spare pair")
-  expect one.is_visible("Take that back")
+  expect one.is_visible(take_that_back)
   one.click("Start over")
-  other.click("Take that back")
-  expect not one.is_visible("Keep it") and not one.is_visible("Take that back")
+  other.click(take_that_back)
+  expect not one.is_visible("Keep it") and not one.is_visible(take_that_back)
   one.click("Stay close, and let her feel it")
-  expect other.is_visible("Take that back")
+  expect other.is_visible(take_that_back)
 }
 
 test "a save from before there was a way back has one step back, like any other" {
   tab = open_with_text(
     `{"daughter":{"name":"Jo","coloring":"tan"},"moves":["stay_quiet","step_in"]}`
   )
-  tab.click("Take that back")
-  expect tab.is_visible("Produce the spare pair") and not tab.is_visible("Take that back")
+  tab.click(take_that_back)
+  expect tab.is_visible("Produce the spare pair") and not tab.is_visible(take_that_back)
 }
 
 test "the offer of a kind is withdrawn if she takes it meanwhile, and you can be asked again" {
@@ -52,8 +52,7 @@ test "the offer of a kind is withdrawn if she takes it meanwhile, and you can be
   stay_quiet_until(other, "The Sign-Up Sheets")
   expect not one.is_visible("Let go")
   expect one.texts(css("#card-clothes .holder")) == ["She took it at 9"]
-  one.click("Hand over money")
-  one.click("Let go")
+  hand_over(one, "money")
   expect other.texts(css("#card-money .holder")) == ["You handed it over at 9"]
 }
 
@@ -137,8 +136,8 @@ test "a move can be taken back, and only one, when the browser can't save" {
   tab.click("Stay quiet")
   tab.set_storage_full(true)
   tab.click("Produce the spare pair")
-  tab.click("Take that back")
-  expect tab.is_visible("Produce the spare pair") and not tab.is_visible("Take that back")
+  tab.click(take_that_back)
+  expect tab.is_visible("Produce the spare pair") and not tab.is_visible(take_that_back)
 }
 
 test "you can start over when storage has filled up partway through" {

@@ -3,6 +3,7 @@ import json
 import test_tabs { open_tab }
 import ./rules/game { Game }
 import ./session { Daughter, Saved }
+import ./test_helpers/playing { take_that_back }
 import ./test_helpers/saves { open_after, saved_in, saved_text, write_save }
 
 with test_tabs
@@ -12,7 +13,7 @@ table Deed      | presses: List<Text> {
   beginning     | ["Take hold of the seat"]
   advising      | ["Advise: Go and meet the snail"]
   handing_over  | ["Hand over money", "Let go"]
-  taking_back   | ["Take that back"]
+  taking_back   | [take_that_back]
   starting_over | ["Start over", "Forget it, and start over"]
   raising_again | ["Raise another", "Forget it, and start over"]
 }

@@ -1,34 +1,35 @@
 // "Take that back", as a parent sees it on the page.
 import test_tabs { css, open_tab, wait }
-import ./rules/plot { Scene, outcome_of }
+import ./rules/parents { is_over, option_going }
+import ./rules/plot { Scene }
 import ./test_helpers/playing {
-  advise, hand_over_warning_against, open_book, stay_quiet, stay_quiet_until,
+  advise, hand_over, hand_over_warning_against, open_book, stay_quiet, stay_quiet_until,
+  take_that_back,
 }
 import ./test_helpers/saves { open_after }
 
 with test_tabs
 
-const take_back = "Take that back"
 const wobble_buttons: List<Text> = ["Produce the spare pair", "Stay close, and let her feel it"]
 
 test "choosing for her is taken back, with the two years that it cost" {
   tab = open_book()
-  expect not tab.is_visible(take_back)
+  expect not tab.is_visible(take_that_back)
   before = tab.screen()
   tab.click("Choose for her: Two odd wool socks")
   expect tab.texts(css("#card-clothes .holder")) == ["Yours until 7"]
-  tab.click(take_back)
+  tab.click(take_that_back)
   expect tab.count(css(".option")) == 3
   expect tab.texts(css(".leaning strong")) == ["The sparkly party socks"]
   expect tab.texts(css("#card-clothes .holder")) == ["Yours until 9"]
-  expect not tab.is_visible(take_back) and tab.screen() == before
+  expect not tab.is_visible(take_that_back) and tab.screen() == before
 }
 
 test "advice is taken back, with its lesson and its place in your tally" {
   tab = open_book()
   tab.click("Advise: Two odd wool socks")
   expect tab.count(css(".lesson")) == 1 and tab.count(css(".advice")) == 1
-  tab.click(take_back)
+  tab.click(take_that_back)
   expect tab.count(css(".lesson, .advice")) == 0
   expect tab.texts(css("#card-clothes .standing")) == ["You haven’t advised her"]
   tab.click("Stay quiet")
@@ -39,8 +40,8 @@ test "a rescue is taken back, but not the move before it as well" {
   tab = open_book()
   tab.click("Stay quiet")
   tab.click("Produce the spare pair")
-  tab.click(take_back)
-  expect tab.texts(css(".wobble button")) == wobble_buttons and not tab.is_visible(take_back)
+  tab.click(take_that_back)
+  expect tab.texts(css(".wobble button")) == wobble_buttons and not tab.is_visible(take_that_back)
   tab.click("Stay close, and let her feel it")
   expect tab.texts(css(".changes li")) == ["She learns: “Pretty isn’t the same as warm.”"]
 }
@@ -51,11 +52,11 @@ test "a turn of the page is taken back as often as it's made, and her lesson sta
   for _ in 0..3 {
     tab.click("Turn the page")
     expect tab.texts(css("#scene-title")) == ["Three Ways to the Park"]
-    tab.click(take_back)
+    tab.click(take_that_back)
     expect tab.texts(css("#scene-title, .decided strong"))
       == ["The Sock Drawer", "The sparkly party socks"]
     expect tab.texts(css(".lesson q")) == ["Pretty isn’t the same as warm."]
-    expect not tab.is_visible(take_back)
+    expect not tab.is_visible(take_that_back)
   }
 }
 
@@ -64,11 +65,11 @@ test "a reload or a second tab neither costs you the step back, nor gives you an
   tab.click("Stay quiet")
   tab.click("Produce the spare pair")
   tab.reload()
-  tab.click(take_back)
+  tab.click(take_that_back)
   tab.reload()
   for each_tab in [tab, open_tab("/")] {
     expect each_tab.texts(css(".wobble button")) == wobble_buttons
-    expect not each_tab.is_visible(take_back)
+    expect not each_tab.is_visible(take_that_back)
   }
 }
 
@@ -79,7 +80,7 @@ test "a warning's turn is taken back, with what it earned you" {
   stay_quiet(tab)
   expect tab.texts(css(".decided strong")) == ["Your old raincoat, cut down"]
   expect tab.texts(css("#card-clothes .standing")) == ["She asks for your advice"]
-  tab.click(take_back)
+  tab.click(take_that_back)
   expect tab.texts(css(".leaning strong")) == ["Your old raincoat, cut down"]
   expect tab.texts(css(".turning"))
     == ["At 3 it turned her to The gray pair that matches. That proved nothing."]
@@ -88,19 +89,18 @@ test "a warning's turn is taken back, with what it earned you" {
 
 test "a peek in every scene leaves the childhood that advice alone would have" {
   set_time_limit(120s)
-  advised_only = open_after(:wise, game => game.stage == :over)
+  advised_only = open_after(:wise, is_over)
   expected = advised_only.screen()
   tab = open_tab("/", browser: "another")
   tab.click("Take hold of the seat")
   for scene in Scene.all[..20] {
-    best = scene.options.find_where(habit => outcome_of(habit) == :well) else panic("none does")
     tab.click("Stay quiet")
-    tab.click(take_back)
-    advise(tab, tab.texts(css(".option strong"))[best])
+    tab.click(take_that_back)
+    advise(tab, tab.texts(css(".option strong"))[option_going(scene, :well)])
     tab.click("Turn the page")
   }
 
-  always(() => not tab.is_visible(take_back), () => wait(3m))
+  always(() => not tab.is_visible(take_that_back), () => wait(3m))
   expect tab.texts(css("#scene-title")) == ["She Calls for Help"]
   expect tab.has_text(css(".retelling"), "alley")
   expect tab.is_visible("Looking back") and tab.screen() == expected
@@ -109,44 +109,43 @@ test "a peek in every scene leaves the childhood that advice alone would have" {
 test "a handover can't be taken back, and nor can the move before it" {
   tab = open_book()
   tab.click("Choose for her: Two odd wool socks")
-  expect tab.is_visible(take_back)
+  expect tab.is_visible(take_that_back)
   if each(true, false) {
     hand_over_warning_against(tab, "clothes", "The sparkly party socks")
   } else {
-    tab.click("Hand over money")
-    tab.click("Let go")
+    hand_over(tab, "money")
   }
 
-  expect not tab.is_visible(take_back)
+  expect not tab.is_visible(take_that_back)
   tab.click("Turn the page")
-  tab.click(take_back)
-  expect tab.count(css(".kind.hers")) == 1 and not tab.is_visible(take_back)
+  tab.click(take_that_back)
+  expect tab.count(css(".kind.hers")) == 1 and not tab.is_visible(take_that_back)
 }
 
 test "nor can the turn of the page on which she takes a kind" {
   tab = open_after(:quiet, game => game.scene == :volcano and game.stage is :settled(_))
-  expect tab.is_visible(take_back)
+  expect tab.is_visible(take_that_back)
   tab.click("Turn the page")
-  expect not tab.is_visible(take_back)
+  expect not tab.is_visible(take_that_back)
   tab.click("Stay quiet")
-  tab.click(take_back)
+  tab.click(take_that_back)
   expect tab.texts(css("#card-clothes .holder")) == ["She took it at 9"]
-  expect not tab.is_visible(take_back)
+  expect not tab.is_visible(take_that_back)
 }
 
 test "backing out of a question isn't a move, and a new daughter has none to take back" {
   tab = open_book()
   tab.click("Stay quiet")
-  tab.click(take_back)
+  tab.click(take_that_back)
   tab.click("Hand over clothes")
   tab.click("Not yet")
-  expect not tab.is_visible(take_back)
+  expect not tab.is_visible(take_that_back)
   tab.click("Stay quiet")
   tab.click("Start over")
   tab.click("Keep it")
-  expect tab.is_visible(take_back)
+  expect tab.is_visible(take_that_back)
   tab.click("Start over")
   tab.click("Forget it, and start over")
   tab.click("Take hold of the seat")
-  expect not tab.is_visible(take_back)
+  expect not tab.is_visible(take_that_back)
 }

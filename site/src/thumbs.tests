@@ -1,11 +1,9 @@
 // Reaching "Take that back" by thumb and by keyboard, and never by accident.
 import test_tabs { css, wait }
-import ./test_helpers/playing { open_book }
+import ./test_helpers/playing { open_book, take_that_back }
 import ./test_helpers/touch { Spot, middle_of, scroll_until }
 
 with test_tabs
-
-const take_back = "Take that back"
 
 const phones: List<(Int, Int)> = [(320, 568), (390, 800), (640, 360), (844, 390)]
 
@@ -27,7 +25,7 @@ test "it's in view with the result, however far you had scrolled to decide" {
 
     // A new page opens at its picture, which fills a phone that's on its side.
     if move == "Turn the page" and width > height { continue }
-    box = tab.bounding_box(take_back)
+    box = tab.bounding_box(take_that_back)
     expect box.y > -1.0 and box.y + box.height <= F64(height)
     expect box.x >= 0.0 and box.x + box.width <= F64(width)
     expect box.height >= if width <= 640 { 44.0 } else { 30.0 }
@@ -47,11 +45,11 @@ test "a double tap on another button doesn't land on it, even where it comes und
   tab.click("Advise: Two odd wool socks")
   tab.scroll_by(css(".book"), 0.0, -2000.0)
   wait(1s)
-  place = middle_of(tab, take_back)
+  place = middle_of(tab, take_that_back)
   scroll_until(tab, "Turn the page", place.y)
   place.tap(tab)
   wait(pause)
-  expect near(place).is_on(tab, take_back)
+  expect near(place).is_on(tab, take_that_back)
   near(place).tap(tab)
   expect tab.texts(css("#scene-title")) == ["Three Ways to the Park"]
 
@@ -70,13 +68,14 @@ test "a double tap on it makes no new move, even where one comes under your thum
   }
 
   // From the foot of the window, the page has to scroll to show the result again.
-  scroll_until(tab, take_back, 255.0)
-  place = middle_of(tab, take_back)
+  scroll_until(tab, take_that_back, 255.0)
+  place = middle_of(tab, take_that_back)
   place.tap(tab)
   wait(pause)
   expect near(place).is_on(tab, "Turn the page")
   near(place).tap(tab)
-  expect tab.texts(css("#scene-title")) == ["The Sock Drawer"] and not tab.is_visible(take_back)
+  expect tab.texts(css("#scene-title")) == ["The Sock Drawer"]
+    and not tab.is_visible(take_that_back)
 
   wait(1s)
   near(place).tap(tab)
@@ -89,7 +88,7 @@ test "it works by keyboard, and a second press makes no new move" {
   tab.resize(1280, 800)
   tab.press_in("Stay quiet", key)
   tab.press("shift+tab")
-  expect tab.is_focused(take_back)
+  expect tab.is_focused(take_that_back)
   for _ in 0..2 { tab.press(key) }
   expect tab.is_focused(css("#scene-title")) and tab.is_visible("Stay quiet")
 

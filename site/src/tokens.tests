@@ -2,7 +2,7 @@
 import test_tabs { BoundingBox, css, wait }
 import ./rules/game { Move }
 import ./rules/habits { Kind }
-import ./test_helpers/playing { open_book }
+import ./test_helpers/playing { hand_over, open_book }
 import ./test_helpers/saves { save_of, write_save }
 import ./test_helpers/touch { is_inside }
 
@@ -14,8 +14,7 @@ test "on a narrow phone, the shirt comes to rest on her half" {
   width = each(320, 360)
   tab = open_book()
   tab.resize(width, 568)
-  tab.click("Hand over clothes")
-  tab.click("Let go")
+  hand_over(tab, "clothes")
   middle = F64(width) / 2.0
   wait(2s)
   expect tab.bounding_box(css(".token.hers")).x >= middle

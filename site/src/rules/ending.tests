@@ -1,10 +1,10 @@
 import ./game { replay }
 import ./habits { Habit }
-import ./parents { Parent }
+import ./parents { Parent, is_over, play_until }
 import ./plot { Scene }
 
 fn ending(parent: Parent) -> (Contact, Day) {
-  finished = replay(parent.moves_until(game => game.stage == :over))
+  finished = replay(parent.moves_until(is_over))
   (contact(finished.mind), last_day(finished))
 }
 
@@ -21,13 +21,12 @@ test "she doesn't call a parent who only chose for her, or who misled her" {
 
 // Advises her well everywhere but in these scenes, where she's left to fall.
 fn after_falls(falls: [Scene]) -> Game {
-  var game = Game()
-  while game.stage != :over {
+  moves = play_until(is_over, game => {
     parent: Parent = if falls.has(game.scene) { :quiet } else { :wise }
-    _ = game.play(parent.next_move(game))
-  }
+    parent.next_move(game)
+  })
 
-  game
+  replay(moves)
 }
 
 test "each fall in childhood spares her one at nineteen, and one mishap is still a good day" {

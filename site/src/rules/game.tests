@@ -1,6 +1,6 @@
-import ./parents { Parent }
+import ./parents { Parent, is_over }
 
-fn whole_game(parent: Parent) -> Game { replay(parent.moves_until(game => game.stage == :over)) }
+fn whole_game(parent: Parent) -> Game { replay(parent.moves_until(is_over)) }
 
 fn ages_at_handover(game: Game) -> List<Int> {
   Kind.all.filter_map(kind => game.custody.handover(kind)?.scene.age)

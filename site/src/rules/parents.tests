@@ -9,19 +9,19 @@ import ./plot { Scene, outcome_of }
 // only advises on clothes, and a fussing one does that and rescues too.
 pub type Parent = quiet | controlling | wise | foolish | patient | rescuer | fashionable | fussing
 
-fn option_going(game: Game, outcome: Outcome) -> Pick {
-  found = game.scene.options.find_where(habit => outcome_of(habit) == outcome)
+pub fn option_going(scene: Scene, outcome: Outcome) -> Pick {
+  found = scene.options.find_where(habit => outcome_of(habit) == outcome)
   Pick.of(found else 3) else panic("every scene has each outcome")
 }
 
 fn Parent.decision(self, game: Game) -> Move {
-  best = option_going(game, :well)
+  best = option_going(game.scene, :well)
   match self {
     :controlling if not game.is_hers() => :choose(best)
     :wise => :advise(best)
     :patient if game.scene.chapter == :second => :advise(best)
     :fashionable | :fussing if game.scene.kind() == :clothes => :advise(best)
-    :foolish => :advise(option_going(game, :badly))
+    :foolish => :advise(option_going(game.scene, :badly))
     else => :stay_quiet
   }
 }
@@ -35,10 +35,11 @@ pub fn Parent.next_move(self, game: Game) -> Move {
   }
 }
 
-pub fn Parent.moves_until(self, is_done: fn(Game) -> Bool) -> List<Move> {
+// Plays from the first scene, asking `next_move` for each move.
+pub fn play_until(is_done: fn(Game) -> Bool, next_move: fn(Game) -> Move) -> List<Move> {
   var game = Game(), moves = List<Move>()
   while not is_done(game) {
-    move = @next_move(game)
+    move = next_move(game)
     if not game.play(move) { panic("the parent made a move that isn't allowed") }
     moves.push(move)
   }
@@ -46,25 +47,21 @@ pub fn Parent.moves_until(self, is_done: fn(Game) -> Bool) -> List<Move> {
   moves
 }
 
+pub fn is_over(game: Game) -> Bool { game.stage == :over }
+
+pub fn Parent.moves_until(self, is_done: fn(Game) -> Bool) -> List<Move> {
+  play_until(is_done, game => @next_move(game))
+}
+
 // A whole childhood in which each kind is handed over with its warning as that scene opens.
 pub fn Parent.moves_with_warnings(self, warnings: [(Scene, Habit)]) -> List<Move> {
-  var game = Game(), moves = List<Move>()
-  while game.stage != :over {
+  play_until(is_over, game => {
     due = warnings.first_where(((scene, habit)) => {
       scene == game.scene and game.mind.warning(habit.kind) is none
     })
 
-    move = if due is some((_, habit)) {
-      Move.hand_over_with_warning(habit)
-    } else {
-      @next_move(game)
-    }
-
-    if not game.play(move) { panic("the parent made a move that isn't allowed") }
-    moves.push(move)
-  }
-
-  moves
+    if due is some((_, habit)) { :hand_over_with_warning(habit) } else { @next_move(game) }
+  })
 }
 
 const picks: [Pick; 3] = [0, 1, 2]

@@ -1,4 +1,4 @@
-import ./parents { Parent }
+import ./parents { Parent, is_over }
 import ./plot { Scene }
 
 test "a decision, a rescue or a turn of the page can be undone" {
@@ -26,7 +26,7 @@ test "a turn of the page is final just when she takes a kind, or leaves home" {
 }
 
 test "nothing is undone in the last chapter or after it" {
-  moves = Parent.quiet.moves_until(game => game.stage == :over)
+  moves = Parent.quiet.moves_until(is_over)
   at_home = Parent.quiet.moves_until(game => game.is_last_chapter()).size
   for count in at_home..=moves.size { expect not can_undo_last(moves[..count]) }
 }

@@ -1,5 +1,5 @@
 import ../rules/habits { Outcome }
-import ../rules/plot { outcome_of }
+import ../rules/parents { option_going }
 
 test "a scene has a rescue exactly if its kind can still be yours" (scene: Scene, past: Past) {
   expect (telling(scene, past).rescue is not none) == (scene.age < scene.kind().due_age)
@@ -10,11 +10,7 @@ test "she has a question ready in every scene where she could ask one" (scene: S
 }
 
 fn labels_going(outcome: Outcome, past: Past) -> List<Text> {
-  Scene.all.map(scene => {
-    pick =
-      scene.options.find_where(habit => outcome_of(habit) == outcome) else panic("no such option")
-    telling(scene, past).options[pick].label
-  })
+  Scene.all.map(scene => telling(scene, past).options[option_going(scene, outcome)].label)
 }
 
 // The words and the plot are in different files, and only their order ties them together.

@@ -1,6 +1,8 @@
 // Steps that the page's tests share.
 import test_tabs { BrowserTab, css, open_tab }
 
+pub const take_that_back = "Take that back"
+
 pub fn open_book() -> BrowserTab {
   tab = open_tab("/")
   tab.click("Take hold of the seat")
@@ -17,6 +19,11 @@ fn press_and_let_her_feel_it(tab: BrowserTab, button: Str) {
   if tab.is_visible("Stay close, and let her feel it") {
     tab.click("Stay close, and let her feel it")
   }
+}
+
+pub fn hand_over(tab: BrowserTab, kind: Str) {
+  tab.click("Hand over {kind}")
+  tab.click("Let go")
 }
 
 // The warning is named by the option that first offered its habit.

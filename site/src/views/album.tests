@@ -1,6 +1,6 @@
 import test_tabs { css, wait }
 import ../rules/game { replay }
-import ../rules/parents { Parent }
+import ../rules/parents { Parent, is_over }
 import ../test_helpers/saves { open_after, open_with }
 
 with test_tabs
@@ -22,7 +22,7 @@ test "the album opens only after her last word, and adds up the childhood" {
 }
 
 test "the chart shows when each kind crossed, and your part in each scene" {
-  tab = open_after(:controlling, game => game.stage == :over)
+  tab = open_after(:controlling, is_over)
   expect tab.texts(css(".lifeline small"))
     == ["hers at 7", "hers at 9", "hers at 9", "hers at 11", "hers at 13"]
   expect tab.count(css(".mark")) == 25
@@ -47,7 +47,7 @@ test "it says what you handed over and what she took" {
 }
 
 test "the chart tells a rescue from a fall, and both from her day alone" {
-  tab = open_after(:rescuer, game => game.stage == :over)
+  tab = open_after(:rescuer, is_over)
   expect tab.count(css(".mark[aria-label*='You stepped in']")) == 10
   expect tab.count(css(".mark[aria-label*='You weren’t there']")) == 5
 }
@@ -75,6 +75,6 @@ test "the chart marks a warning at its handover, and the picks that it turned" {
 }
 
 test "a childhood with no warnings has none on its chart" {
-  tab = open_after(:wise, game => game.stage == :over)
+  tab = open_after(:wise, is_over)
   expect tab.count(css(".flag, .turned")) == 0 and not tab.has_text(css(".legend"), "warn")
 }

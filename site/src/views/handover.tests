@@ -1,5 +1,5 @@
 import test_tabs { BrowserTab, css, open_tab, wait }
-import ../test_helpers/playing { hand_over_warning_against, open_book, stay_quiet_until }
+import ../test_helpers/playing { hand_over, hand_over_warning_against, open_book, stay_quiet_until }
 import ../test_helpers/saves { open_after, saved_text }
 
 with test_tabs
@@ -47,8 +47,7 @@ test "backing out changes nothing, and forgets the warning that you had picked" 
   tab.click(css(".saying small", text: "The sparkly party socks"))
   if each(true, false) { tab.click("Not yet") } else { tab.press("escape") }
   expect saved_text(tab) == saved and tab.is_focused("Hand over clothes")
-  tab.click("Hand over clothes")
-  tab.click("Let go")
+  hand_over(tab, "clothes")
   expect tab.texts(css(".kind.hers h3")) == ["Clothes"] and warnings_on_cards(tab).is_empty()
 }
 

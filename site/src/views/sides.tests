@@ -1,13 +1,8 @@
-import test_tabs { BrowserTab, css, wait }
-import ../test_helpers/playing { open_book, stay_quiet_until }
+import test_tabs { css, wait }
+import ../test_helpers/playing { hand_over, open_book, stay_quiet_until, take_that_back }
 import ../test_helpers/saves { open_after }
 
 with test_tabs
-
-fn hand_over(tab: BrowserTab, kind: Str) {
-  tab.click("Hand over {kind}")
-  tab.click("Let go")
-}
 
 test "everything starts on your side" {
   tab = open_book()
@@ -164,5 +159,5 @@ test "she can take two kinds on one turn of the page, and says so of each" {
     "You don’t get to pick my friends. She has taken over friends.",
   ]
   expect tab.texts(css(".side-of-page h2")) == ["Yours 3", "Wren’s 2"]
-  expect not tab.is_visible("Take that back")
+  expect not tab.is_visible(take_that_back)
 }
