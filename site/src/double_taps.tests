@@ -2,6 +2,7 @@
 import random
 import test_tabs { BoundingBox, BrowserTab, css, open_tab, wait }
 import ./rules/parents { is_over }
+import ./test_helpers/boxes { overlap }
 import ./test_helpers/playing { open_book, take_that_back }
 import ./test_helpers/saves { open_after, saved_text }
 import ./test_helpers/touch { Spot, scroll_until }
@@ -85,17 +86,6 @@ fn state_of(tab: BrowserTab) -> (Text, Text?, F64) {
 
 fn spot_in(box: BoundingBox, edit dice: random.Rng) -> Spot {
   Spot { x: box.x + box.width * dice.float(), y: box.y + box.height * dice.float() }
-}
-
-fn overlap(one: BoundingBox, other: BoundingBox) -> BoundingBox {
-  x = max(one.x, other.x)
-  y = max(one.y, other.y)
-  BoundingBox {
-    x,
-    y,
-    width: min(one.x + one.width, other.x + other.width) - x,
-    height: min(one.y + one.height, other.y + other.height) - y,
-  }
 }
 
 const screens: List<(Int, Int)> = [(240, 480), (390, 664), (844, 300), (1100, 700)]

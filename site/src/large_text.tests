@@ -4,9 +4,9 @@ import test_tabs { BrowserTab, css, open_tab, wait }
 import ./rules/game { replay }
 import ./rules/habits { Kind }
 import ./rules/parents { is_over, random_moves }
+import ./test_helpers/boxes { is_inside }
 import ./test_helpers/playing { open_book }
 import ./test_helpers/saves { open_after, save_of, write_save }
-import ./test_helpers/touch { is_inside }
 
 with test_tabs
 
@@ -45,8 +45,7 @@ fn expect_whole(tab: BrowserTab, frame: Str) {
   boxes = tab.bounding_boxes(selector)
   expect not tab.overflows_horizontally(css("{frame}, {frame} :is({pieces})"))
   for box in boxes {
-    expect outer.x - 0.5 < box.x and box.x + box.width < outer.x + outer.width + 0.5
-    expect boxes.count(other => other.overlaps(box)) == 1
+    expect is_inside(box, outer) and boxes.count(other => other.overlaps(box)) == 1
   }
 }
 

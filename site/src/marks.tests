@@ -1,10 +1,11 @@
 // Reading the marks and flags of "Looking back", by touch as well as by mouse and keyboard.
-import test_tabs { BoundingBox, BrowserTab, css, role, wait }
+import test_tabs { BrowserTab, css, role, wait }
 import ./rules/habits { Habit, Kind }
 import ./rules/parents { Parent }
 import ./rules/plot { Scene }
+import ./test_helpers/boxes { is_inside, window_of }
 import ./test_helpers/saves { open_with }
-import ./test_helpers/touch { is_inside, middle_of, scroll_until }
+import ./test_helpers/touch { middle_of, scroll_until }
 
 with test_tabs
 
@@ -27,8 +28,7 @@ fn words_on_tapping(tab: BrowserTab, target: Str) -> List<Text> {
 }
 
 fn words_fit(tab: BrowserTab, width: Int, height: Int) -> Bool {
-  window = BoundingBox { x: 0.0, y: 0.0, width: F64(width), height: F64(height) }
-  is_inside(tab.bounding_box(role(:tooltip)), window)
+  is_inside(tab.bounding_box(role(:tooltip)), window_of(width, height))
     and not tab.overflows_horizontally(role(:tooltip))
 }
 

@@ -1,15 +1,15 @@
 // On a phone the page is several screens long, so you've always scrolled by the time that you
 // press.
-import test_tabs { BrowserTab, css, open_tab, wait }
+import test_tabs { BoundingBox, BrowserTab, css, open_tab, wait }
 import ./rules/parents { Parent, is_over }
 import ./rules/plot { Scene }
+import ./test_helpers/boxes { is_wholly_inside, window_of }
 import ./test_helpers/saves { open_after, open_with }
 
 with test_tabs
 
-fn is_in_view(tab: BrowserTab, selector: Str, window_height: Int) -> Bool {
-  box = tab.bounding_box(css(selector))
-  box.y >= 0.0 and box.y + box.height <= F64(window_height)
+fn is_in_view(tab: BrowserTab, selector: Str, window: BoundingBox) -> Bool {
+  is_wholly_inside(tab.bounding_box(css(selector)), window)
 }
 
 fn scroll_down_and_press(tab: BrowserTab, presses: [Str]) {
@@ -26,7 +26,8 @@ test "a new page opens at its picture, and at the news of what she has taken" {
   tab = open_after(:quiet, game => game.scene == :volcano and game.stage != :deciding)
   tab.resize(360, 640)
   scroll_down_and_press(tab, ["Turn the page"])
-  expect is_in_view(tab, ".picture", 640) and is_in_view(tab, ".news p", 640)
+  expect is_in_view(tab, ".picture", window_of(360, 640))
+    and is_in_view(tab, ".news p", window_of(360, 640))
   expect tab.is_focused(css("#scene-title"))
 }
 
@@ -35,21 +36,22 @@ test "beginning and handing over take you to the top, upright or sideways" {
   tab = open_tab("/")
   tab.resize(width, height)
   scroll_down_and_press(tab, ["Take hold of the seat"])
-  expect is_in_view(tab, "h1", height)
+  expect is_in_view(tab, "h1", window_of(width, height))
   scroll_down_and_press(tab, ["Hand over time", "Let go"])
-  expect is_in_view(tab, ".tokens", height) and tab.is_focused(css("#scene-title"))
+  expect is_in_view(tab, ".tokens", window_of(width, height))
+    and tab.is_focused(css("#scene-title"))
 }
 
 test "the album opens at its title, and another daughter at the top of the cover" {
   tab = open_after(:quiet, is_over)
   tab.resize(360, 640)
   scroll_down_and_press(tab, ["Look back"])
-  expect is_in_view(tab, "#album-title", 640)
+  expect is_in_view(tab, "#album-title", window_of(360, 640))
   tab.click("Raise another")
   wait(1s)
   tab.click("Forget it, and start over")
   wait(2s)
-  expect is_in_view(tab, ".cover > svg", 640)
+  expect is_in_view(tab, ".cover > svg", window_of(360, 640))
 }
 
 test "her lessons stay on their cards" {

@@ -1,5 +1,6 @@
 // Reaching "Take that back" by thumb and by keyboard, and never by accident.
-import test_tabs { css, wait }
+import test_tabs { BoundingBox, css, wait }
+import ./test_helpers/boxes { is_wholly_inside, window_of }
 import ./test_helpers/playing { open_book, take_that_back }
 import ./test_helpers/touch { Spot, middle_of, scroll_until }
 
@@ -13,6 +14,9 @@ test "it's in view with the result, however far you had scrolled to decide" {
   tab = open_book()
   tab.set_frame_rate(4)
   tab.resize(width, height)
+
+  // The page scrolls by whole pixels, so less than one may be lost at the top.
+  window = BoundingBox { ..window_of(width, height), y: -0.99, height: F64(height) + 0.99 }
   for move in [
     "Stay quiet",
     "Produce the spare pair",
@@ -26,8 +30,7 @@ test "it's in view with the result, however far you had scrolled to decide" {
     // A new page opens at its picture, which fills a phone that's on its side.
     if move == "Turn the page" and width > height { continue }
     box = tab.bounding_box(take_that_back)
-    expect box.y > -1.0 and box.y + box.height <= F64(height)
-    expect box.x >= 0.0 and box.x + box.width <= F64(width)
+    expect is_wholly_inside(box, window)
     expect box.height >= if width <= 640 { 44.0 } else { 30.0 }
     if move != "Turn the page" {
       expect 0.0 <= tab.bounding_box(css("#result .decided")).y < F64(height - 40)

@@ -2,13 +2,11 @@
 import test_tabs { BoundingBox, css, wait }
 import ./rules/game { Move }
 import ./rules/habits { Kind }
+import ./test_helpers/boxes { is_inside, is_wholly_inside, right_of }
 import ./test_helpers/playing { hand_over, open_book }
 import ./test_helpers/saves { save_of, write_save }
-import ./test_helpers/touch { is_inside }
 
 with test_tabs
-
-fn right_of(box: BoundingBox) -> F64 { box.x + box.width }
 
 test "on a narrow phone, the shirt comes to rest on her half" {
   width = each(320, 360)
@@ -50,7 +48,8 @@ test "whoever holds which kinds, each token is whole on its holder's half, and c
       expect (labels + tokens).count(other => other.overlaps(token)) == 1
 
       // Its card, below the scene, is on the same side.
-      expect side.x <= cards[place].x and right_of(cards[place]) <= right_of(side)
+      card = cards[place]
+      expect is_wholly_inside(card, BoundingBox { ..card, x: side.x, width: side.width })
     }
   }
 }

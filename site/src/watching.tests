@@ -2,6 +2,7 @@
 import random
 import test_tabs { BoundingBox, BrowserTab, css, wait }
 import ./rules/parents { Parent }
+import ./test_helpers/boxes { foot_of }
 import ./test_helpers/saves { open_after, saved_text }
 import ./test_helpers/touch { scroll_until }
 
@@ -82,7 +83,7 @@ test "wherever you've scrolled to, what you're looking at stays put as each page
     if not watch_a_page(tab) { break }
 
     // With less of the sheet in view than this, you've scrolled past its words.
-    if sheet_was.y + sheet_was.height > 130.0 {
+    if foot_of(sheet_was) > 130.0 {
       expect (top_of(tab, "article") - sheet_was.y).abs() < 1.0
       expect (top_of(tab, title) - title_was).abs() < 25.0
     } else {
@@ -95,6 +96,5 @@ test "wherever you've scrolled to, what you're looking at stays put as each page
 }
 
 fn has_stayed(was: BoundingBox, now: BoundingBox) -> Bool {
-  now.x == was.x
-    and min((now.y - was.y).abs(), (now.y + now.height - was.y - was.height).abs()) < 10.0
+  now.x == was.x and min((now.y - was.y).abs(), (foot_of(now) - foot_of(was)).abs()) < 10.0
 }

@@ -32,11 +32,3 @@ pub fn Spot.tap(self, tab: BrowserTab) {
   tab.finger_down(surface, @x - box.x, @y - box.y)
   tab.finger_up()
 }
-
-// Boxes are measured to a fraction of a pixel, so half of one is allowed over the edge.
-pub fn is_inside(box: BoundingBox, outer: BoundingBox) -> Bool {
-  box.x > outer.x - 0.5
-    and box.y > outer.y - 0.5
-    and box.x + box.width < outer.x + outer.width + 0.5
-    and box.y + box.height < outer.y + outer.height + 0.5
-}

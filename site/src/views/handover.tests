@@ -1,4 +1,5 @@
 import test_tabs { BrowserTab, css, open_tab, wait }
+import ../test_helpers/boxes { is_wholly_inside, window_of }
 import ../test_helpers/playing { hand_over, hand_over_warning_against, open_book, stay_quiet_until }
 import ../test_helpers/saves { open_after, saved_text }
 
@@ -100,9 +101,7 @@ test "the longest list fits a small phone, upright or sideways, and its last war
   tab.resize(width, height)
   tab.click("Hand over routes")
   wait(1s)
-  box = tab.bounding_box(css("dialog"))
-  expect box.x >= 0.0 and box.x + box.width <= F64(width)
-  expect box.y >= 0.0 and box.y + box.height <= F64(height)
+  expect is_wholly_inside(tab.bounding_box(css("dialog")), window_of(width, height))
   expect tab.count(css(".saying")) == 6 and not tab.overflows_horizontally(css("dialog"))
   tab.click(css(".saying small", text: "Two buses, an hour early"))
   wait(1s)
