@@ -5,17 +5,6 @@ import ./test_helpers/saves { open_after, open_with, open_with_text }
 
 with test_tabs
 
-test "a double click makes one move, and not a second on the next screen" {
-  tab = open_book()
-  tab.double_click("Stay quiet")
-  expect tab.is_visible("Produce the spare pair")
-  tab.double_click("Stay close, and let her feel it")
-  expect tab.texts(css("#scene-title")) == ["The Sock Drawer"]
-  tab.double_click("Turn the page")
-  expect tab.texts(css("#scene-title")) == ["Three Ways to the Park"]
-    and tab.is_visible("Stay quiet")
-}
-
 test "two tabs raise the same daughter" {
   one = open_book()
   other = open_tab("/")

@@ -19,15 +19,6 @@ test "a blank name becomes the suggested one" {
   expect tab.texts(css(".side-of-page.hers h2")) == ["Wren’s 0"]
 }
 
-test "the longest name fits a small phone" {
-  tab = open_tab("/")
-  tab.resize(320, 640)
-  expect not tab.overflows_horizontally(css("html"))
-  tab.type("Her name", "W".repeat(20))
-  tab.click("Take hold of the seat")
-  expect not tab.overflows_horizontally(css("html"))
-}
-
 test "a name that looks like markup is shown as it was typed" {
   tab = open_tab("/")
   tab.type("Her name", "<b>Jo</b>")

@@ -1,5 +1,4 @@
-import test_tabs { BrowserTab, css, open_tab, wait }
-import ../test_helpers/boxes { is_wholly_inside, window_of }
+import test_tabs { BrowserTab, css, open_tab }
 import ../test_helpers/playing { hand_over, hand_over_warning_against, open_book, stay_quiet_until }
 import ../test_helpers/saves { open_after, saved_text }
 
@@ -93,18 +92,4 @@ test "a warning can be given by the keyboard alone" {
   tab.press("enter")
   expect warnings_on_cards(tab) == ["Don’t dress to please the grown-ups."]
   expect tab.is_focused(css("#scene-title"))
-}
-
-test "the longest list fits a small phone, upright or sideways, and its last warning can be given" {
-  (width, height) = each((320, 568), (568, 320))
-  tab = open_after(:quiet, game => game.scene == :pool)
-  tab.resize(width, height)
-  tab.click("Hand over routes")
-  wait(1s)
-  expect is_wholly_inside(tab.bounding_box(css("dialog")), window_of(width, height))
-  expect tab.count(css(".saying")) == 6 and not tab.overflows_horizontally(css("dialog"))
-  tab.click(css(".saying small", text: "Two buses, an hour early"))
-  wait(1s)
-  tab.click("Let go")
-  expect warnings_on_cards(tab) == ["Don’t be in a hurry to set off."]
 }

@@ -117,7 +117,6 @@ test "a card really crosses the page, on a laptop and on a phone" {
   middle = F64(width) / 2.0
   expect tab.bounding_box(css("#card-time")).x > middle
   expect tab.bounding_box(css("#card-money")).x < middle
-  expect not tab.overflows_horizontally(css("html"))
 }
 
 test "a kind that she already wants goes at the next page" {

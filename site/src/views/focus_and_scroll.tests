@@ -1,12 +1,60 @@
-// Once the last chapter has opened, the page never scrolls by itself.
+// Where a press leaves the focus and the scroll, and that the last chapter never scrolls by itself.
 import random
-import test_tabs { BoundingBox, BrowserTab, css, wait }
-import ./rules/parents { Parent }
-import ./test_helpers/boxes { foot_of }
-import ./test_helpers/saves { open_after, saved_text }
-import ./test_helpers/touch { scroll_until }
+import test_tabs { BoundingBox, BrowserTab, css, open_tab, wait }
+import ../rules/parents { Parent, is_over }
+import ../test_helpers/boxes { foot_of, is_wholly_inside, window_of }
+import ../test_helpers/saves { open_after, saved_text }
+import ../test_helpers/touch { scroll_until }
 
 with test_tabs
+
+fn is_in_view(tab: BrowserTab, selector: Str, window: BoundingBox) -> Bool {
+  is_wholly_inside(tab.bounding_box(css(selector)), window)
+}
+
+// On a phone the page is several screens long, so you've always scrolled by the time that you
+// press.
+fn scroll_down_and_press(tab: BrowserTab, presses: [Str]) {
+  tab.scroll_by(css("h1"), 0.0, 400.0)
+  for label in presses {
+    wait(1s)
+    tab.click(label)
+  }
+
+  wait(2s)
+}
+
+test "a new page opens at its picture, and at the news of what she has taken" {
+  tab = open_after(:quiet, game => game.scene == :volcano and game.stage != :deciding)
+  tab.resize(360, 640)
+  scroll_down_and_press(tab, ["Turn the page"])
+  expect is_in_view(tab, ".picture", window_of(360, 640))
+    and is_in_view(tab, ".news p", window_of(360, 640))
+  expect tab.is_focused(css("#scene-title"))
+}
+
+test "beginning and handing over take you to the top, upright or sideways" {
+  (width, height) = each((360, 640), (640, 360))
+  tab = open_tab("/")
+  tab.resize(width, height)
+  scroll_down_and_press(tab, ["Take hold of the seat"])
+  expect is_in_view(tab, "h1", window_of(width, height))
+  scroll_down_and_press(tab, ["Hand over time", "Let go"])
+  expect is_in_view(tab, ".tokens", window_of(width, height))
+    and tab.is_focused(css("#scene-title"))
+}
+
+test "the album opens at its title, and another daughter at the top of the cover" {
+  tab = open_after(:quiet, is_over)
+  tab.resize(360, 640)
+  scroll_down_and_press(tab, ["Look back"])
+  expect is_in_view(tab, "#album-title", window_of(360, 640))
+  tab.click("Raise another")
+  wait(1s)
+  tab.click("Forget it, and start over")
+  wait(2s)
+  expect is_in_view(tab, ".cover > svg", window_of(360, 640))
+}
 
 const title = "#scene-title"
 

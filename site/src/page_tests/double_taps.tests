@@ -1,11 +1,11 @@
 // Two taps within half a second, both where one button stood, are one press of it.
 import random
 import test_tabs { BoundingBox, BrowserTab, css, open_tab, wait }
-import ./rules/parents { is_over }
-import ./test_helpers/boxes { overlap }
-import ./test_helpers/playing { open_book, take_that_back }
-import ./test_helpers/saves { open_after, saved_text }
-import ./test_helpers/touch { Spot, scroll_until }
+import ../rules/parents { is_over }
+import ../test_helpers/boxes { overlap }
+import ../test_helpers/playing { open_book, take_that_back }
+import ../test_helpers/saves { open_after, saved_text }
+import ../test_helpers/touch { Spot, middle_of, scroll_until }
 
 with test_tabs
 
@@ -49,7 +49,32 @@ test "a wide double tap turns the page once, and leaves the result of advice to 
   expect tab.is_visible("Advise: The sidewalk, as usual")
 }
 
-test "a wide double tap on Take that back makes no new move" {
+// A thumb never comes down twice in quite the same place.
+fn near(spot: Spot) -> Spot { Spot { x: spot.x + 9.0, y: spot.y + 7.0 } }
+
+test "a double tap doesn't land on Take that back, even where that comes under your thumb" {
+  pause = each(50ms, 400ms)
+  tab = open_book()
+  tab.resize(360, 640)
+  tab.click("Advise: Two odd wool socks")
+  tab.scroll_by(css(".book"), 0.0, -2000.0)
+  wait(1s)
+  place = middle_of(tab, take_that_back)
+  scroll_until(tab, "Turn the page", place.y)
+  place.tap(tab)
+  wait(pause)
+  expect near(place).is_on(tab, take_that_back)
+  near(place).tap(tab)
+  expect tab.texts(css("#scene-title")) == ["Three Ways to the Park"]
+
+  wait(1s)
+  place.tap(tab)
+  expect tab.texts(css("#scene-title")) == ["The Sock Drawer"]
+}
+
+test "a double tap on Take that back makes no new move, even where one comes under your thumb" {
+  pause = each(50ms, 200ms, 400ms)
+  is_wide = each(false, true)
   tab = open_book()
   tab.resize(844, 300)
   for move in ["Advise: Two odd wool socks", "Turn the page"] {
@@ -57,9 +82,23 @@ test "a wide double tap on Take that back makes no new move" {
     wait(1s)
   }
 
-  double_tap(tab, take_that_back, 255.0, 745.0, 715.0)
+  // From the foot of the window, the page has to scroll to show the result again.
+  scroll_until(tab, take_that_back, 255.0)
+  first = if is_wide { Spot { x: 745.0, y: 255.0 } } else { middle_of(tab, take_that_back) }
+  second = if is_wide { Spot { x: 715.0, y: 255.0 } } else { near(first) }
+  expect first.is_on(tab, take_that_back) and second.is_on(tab, take_that_back)
+  first.tap(tab)
+  wait(pause)
+  expect second.is_on(tab, "Turn the page")
+  second.tap(tab)
+  expect tab.texts(css("#scene-title")) == ["The Sock Drawer"]
+  expect not tab.is_visible(take_that_back)
+
+  wait(1s)
   expect tab.texts(css(".decided strong")) == ["Two odd wool socks"]
   expect not tab.is_visible(take_that_back)
+  second.tap(tab)
+  expect tab.texts(css("#scene-title")) == ["Three Ways to the Park"]
 }
 
 const controls = "button, label:has([type=radio])"
@@ -184,4 +223,15 @@ test "a double tap on a warning that's half hidden picks that one, though the li
   expect tab.bounding_boxes(css(".saying:not(:has(:checked))")).any(row => second.is_in(row))
   second.tap(tab)
   expect picked.size == 1 and tab.texts(css(".saying:has(:checked)")) == picked
+}
+
+test "a double click makes one move, and not a second on the next screen" {
+  tab = open_book()
+  tab.double_click("Stay quiet")
+  expect tab.is_visible("Produce the spare pair")
+  tab.double_click("Stay close, and let her feel it")
+  expect tab.texts(css("#scene-title")) == ["The Sock Drawer"]
+  tab.double_click("Turn the page")
+  expect tab.texts(css("#scene-title")) == ["Three Ways to the Park"]
+    and tab.is_visible("Stay quiet")
 }

@@ -1,12 +1,14 @@
 // "Take that back", as a parent sees it on the page.
-import test_tabs { css, open_tab, wait }
-import ./rules/parents { is_over, option_going }
-import ./rules/plot { Scene }
-import ./test_helpers/playing {
+import test_tabs { BoundingBox, css, open_tab, wait }
+import ../rules/parents { is_over, option_going }
+import ../rules/plot { Scene }
+import ../test_helpers/boxes { is_wholly_inside, window_of }
+import ../test_helpers/playing {
   advise, hand_over, hand_over_warning_against, open_book, stay_quiet, stay_quiet_until,
   take_that_back,
 }
-import ./test_helpers/saves { open_after }
+import ../test_helpers/saves { open_after }
+import ../test_helpers/touch { scroll_until }
 
 with test_tabs
 
@@ -148,4 +150,56 @@ test "backing out of a question isn't a move, and a new daughter has none to tak
   tab.click("Forget it, and start over")
   tab.click("Take hold of the seat")
   expect not tab.is_visible(take_that_back)
+}
+
+const phones: List<(Int, Int)> = [(320, 568), (390, 800), (640, 360), (844, 390)]
+
+test "on a phone it's in view with the result, however far you had scrolled to decide" {
+  set_time_limit(120s)
+  (width, height) = phones[each(0..phones.size)]
+  tab = open_book()
+  tab.set_frame_rate(4)
+  tab.resize(width, height)
+
+  // The page scrolls by whole pixels, so less than one may be lost at the top.
+  window = BoundingBox { ..window_of(width, height), y: -0.99, height: F64(height) + 0.99 }
+  for move in [
+    "Stay quiet",
+    "Produce the spare pair",
+    "Turn the page",
+    "Advise: The sidewalk, as usual",
+  ] {
+    scroll_until(tab, move, 60.0)
+    tab.tap(move)
+    wait(2s)
+
+    // A new page opens at its picture, which fills a phone that's on its side.
+    if move == "Turn the page" and width > height { continue }
+    box = tab.bounding_box(take_that_back)
+    expect is_wholly_inside(box, window)
+    expect box.height >= if width <= 640 { 44.0 } else { 30.0 }
+    if move != "Turn the page" {
+      expect 0.0 <= tab.bounding_box(css("#result .decided")).y < F64(height - 40)
+    }
+  }
+}
+
+test "it works by keyboard, and a second press makes no new move" {
+  key = each("enter", "space")
+  tab = open_book()
+  tab.resize(1280, 800)
+  tab.press_in("Stay quiet", key)
+  tab.press("shift+tab")
+  expect tab.is_focused(take_that_back)
+  for _ in 0..2 { tab.press(key) }
+  expect tab.is_focused(css("#scene-title")) and tab.is_visible("Stay quiet")
+
+  for move in ["Advise: Two odd wool socks", "Turn the page"] {
+    tab.press_in(move, key)
+    tab.press(key)
+  }
+
+  tab.press("shift+tab")
+  for _ in 0..2 { tab.press(key) }
+  expect tab.is_focused(css("#result")) and tab.texts(css("#scene-title")) == ["The Sock Drawer"]
 }

@@ -1,12 +1,14 @@
-// Nothing is cut off or covered. A test can't enlarge the browser's text, but the page is measured
-// in rems, so 240 pixels with the usual text is laid out as 360 is with text of 24.
+// Nothing is cut off or covered, and nothing scrolls sideways. A test can't enlarge the browser's
+// text, but the page is measured in rems, so 240 pixels with the usual text is laid out as 360 is
+// with text of 24.
 import test_tabs { BrowserTab, css, open_tab, wait }
-import ./rules/game { replay }
-import ./rules/habits { Kind }
-import ./rules/parents { is_over, random_moves }
-import ./test_helpers/boxes { is_inside }
-import ./test_helpers/playing { open_book }
-import ./test_helpers/saves { open_after, save_of, write_save }
+import ../rules/game { replay }
+import ../rules/habits { Kind }
+import ../rules/parents { Parent, is_over, random_moves }
+import ../rules/plot { Scene }
+import ../test_helpers/boxes { is_inside, is_wholly_inside, window_of }
+import ../test_helpers/playing { hand_over, open_book }
+import ../test_helpers/saves { open_after, open_with, save_of, write_save }
 
 with test_tabs
 
@@ -82,5 +84,78 @@ test "nor is anything in a question, with every warning that's ever on offer" {
     expect_whole(tab, "dialog")
     tab.click(way_out)
     wait(1s)
+  }
+}
+
+test "the longest list of warnings fits a small phone either way up, and its last can be given" {
+  (width, height) = each((320, 568), (568, 320))
+  tab = open_after(:quiet, game => game.scene == :pool)
+  tab.resize(width, height)
+  tab.click("Hand over routes")
+  wait(1s)
+  expect is_wholly_inside(tab.bounding_box(css("dialog")), window_of(width, height))
+  expect tab.count(css(".saying")) == 6 and not tab.overflows_horizontally(css("dialog"))
+  tab.click(css(".saying small", text: "Two buses, an hour early"))
+  wait(1s)
+  tab.click("Let go")
+  expect tab.texts(css(".parting-words q")) == ["Don’t be in a hurry to set off."]
+}
+
+test "the longest name fits a small phone" {
+  tab = open_tab("/")
+  tab.resize(320, 640)
+  expect not tab.overflows_horizontally(css("html"))
+  tab.type("Her name", "W".repeat(20))
+  tab.click("Take hold of the seat")
+  expect not tab.overflows_horizontally(css("html"))
+}
+
+test "a card that has crossed the page doesn't widen it, on a laptop or on a phone" {
+  tab = open_book()
+  tab.resize(each(1280, 390), 800)
+  hand_over(tab, "time")
+  wait(3s)
+  expect not tab.overflows_horizontally(css("html"))
+}
+
+test "her lessons stay on their cards" {
+  tab = open_after(:wise, is_over)
+  tab.resize(320, 640)
+  wait(3s)
+  expect not tab.overflows_horizontally(css(".kind"))
+}
+
+// Each width is the narrowest of one layout.
+test "nothing runs off its card or the screen, from the first chapter to the album" {
+  set_time_limit(120s)
+  parent: Parent = each(:quiet, :wise)
+  stop_at: Scene? = each(:fair, :clubs, :project, :exam, none)
+  tab = open_after(parent, game => game.scene == stop_at or game.stage == :over)
+  tab.set_frame_rate(4)
+  for width in [320, 641, 1057] {
+    tab.resize(width, 640)
+    wait(3s)
+    for part in ["html", "header", ".words", ".kind", ".entries"] {
+      expect not tab.overflows_horizontally(css(part))
+    }
+  }
+}
+
+test "nor does it with a warning on every card" {
+  set_time_limit(120s)
+  tab = open_with(Parent.quiet.moves_with_warnings([
+    (:socks, :ignoring_weather),
+    (:sandbox, :reaching_out),
+    (:bicycle, :tagging_along),
+    (:skates, :saving_up),
+    (:clubs, :starting_small),
+  ]))
+  tab.set_frame_rate(4)
+  for width in [320, 641, 1057] {
+    tab.resize(width, 640)
+    wait(3s)
+    for part in ["html", ".words", ".kind", ".entries", ".album"] {
+      expect not tab.overflows_horizontally(css(part))
+    }
   }
 }
