@@ -1,7 +1,7 @@
 import test_tabs { css, wait }
 import ./rules/habits { Kind }
 import ./story/first_chapter
-import ./test_helpers/playing { hand_over, open_book, stay_quiet_until }
+import ./test_helpers/playing { hand_over, open_book, stay_quiet, stay_quiet_until }
 import ./test_helpers/saves { open_after }
 
 with test_tabs
@@ -52,13 +52,6 @@ test "if you stay quiet she does what she was leaning toward, and can be left to
   tab.click("Stay close, and let her feel it")
   expect tab.texts(css(".changes li")) == ["She learns: “Pretty isn’t the same as warm.”"]
   expect tab.is_visible("Turn the page")
-}
-
-test "a reload doesn't get you out of a wobble" {
-  tab = open_book()
-  tab.click("Stay quiet")
-  tab.reload()
-  expect tab.is_visible("Produce the spare pair") and not tab.is_visible("Stay quiet")
 }
 
 test "the picture rings the option that she leans to, and walks her to the one that's picked" {
@@ -140,4 +133,28 @@ test "you can hand everything over in the first scene, and she rides on without 
     == ["You handed over everything before she had to take it."]
   expect tab.texts(css(".lifeline small")) == List.filled(5, "hers at 3")
   expect tab.texts(css(".figures strong")) == ["0 of 5", "23", "0 of 5"]
+}
+
+test "a whole childhood can be played from the cover, as the menu shrinks" {
+  tab = open_book()
+  var verbs = List<Int>(), held = List<Int>()
+  for _ in 0..20 {
+    verbs.push(tab.count(css(".words button")))
+    held.push(tab.count(css(".kind:not(.hers)")))
+    expect tab.count(css(".picture .spot")) == 3
+    stay_quiet(tab)
+    tab.click("Turn the page")
+  }
+
+  expect verbs == [7, 7, 7, 7, 7, 7, 7, 7, 7, 7, 7, 4, 7, 7, 7, 4, 4, 4, 4, 4]
+  expect held == [5, 5, 5, 5, 5, 5, 5, 5, 5, 4, 4, 3, 3, 3, 2, 2, 1, 1, 0, 0]
+  expect tab.count(css("button")) == 0
+  wait(3m)
+  expect tab.texts(css("#scene-title")) == ["She Doesn’t Call"]
+}
+
+test "no run of clicks and reloads breaks the page" {
+  set_time_limit(120s)
+  tab = open_book()
+  tab.run_random_steps(150)
 }

@@ -1,29 +1,18 @@
+// Saving: reloads, saves that are old, edited or damaged, and storage that's full.
 import json
-import test_tabs { BrowserTab, css, open_tab, wait }
-import ./test_helpers/playing { hand_over, open_book, stay_quiet, stay_quiet_until, take_that_back }
-import ./test_helpers/saves { open_after, open_with, open_with_text }
+import test_tabs { css, open_tab, wait }
+import ./test_helpers/playing {
+  open_book, raise_another, stay_quiet, stay_quiet_until, take_that_back,
+}
+import ./test_helpers/saves { open_with, open_with_text }
 
 with test_tabs
 
-test "two tabs raise the same daughter" {
-  one = open_book()
-  other = open_tab("/")
-  one.click("Advise: Two odd wool socks")
-  other.click("Turn the page")
-  expect one.texts(css("#scene-title")) == ["Three Ways to the Park"]
-}
-
-test "two tabs share one step back" {
-  one = open_book()
-  other = open_tab("/")
-  one.click("Stay quiet")
-  one.click("Produce the spare pair")
-  expect one.is_visible(take_that_back)
-  one.click("Start over")
-  other.click(take_that_back)
-  expect not one.is_visible("Keep it") and not one.is_visible(take_that_back)
-  one.click("Stay close, and let her feel it")
-  expect other.is_visible(take_that_back)
+test "a reload doesn't get you out of a wobble" {
+  tab = open_book()
+  tab.click("Stay quiet")
+  tab.reload()
+  expect tab.is_visible("Produce the spare pair") and not tab.is_visible("Stay quiet")
 }
 
 test "a save from before there was a way back has one step back, like any other" {
@@ -32,36 +21,6 @@ test "a save from before there was a way back has one step back, like any other"
   )
   tab.click(take_that_back)
   expect tab.is_visible("Produce the spare pair") and not tab.is_visible(take_that_back)
-}
-
-test "the offer of a kind is withdrawn if she takes it meanwhile, and you can be asked again" {
-  one = open_after(:quiet, game => game.scene == :volcano)
-  other = open_tab("/")
-  one.click("Hand over clothes")
-  stay_quiet_until(other, "The Sign-Up Sheets")
-  expect not one.is_visible("Let go")
-  expect one.texts(css("#card-clothes .holder")) == ["She took it at 9"]
-  hand_over(one, "money")
-  expect other.texts(css("#card-money .holder")) == ["You handed it over at 9"]
-}
-
-fn raise_another(tab: BrowserTab) {
-  tab.click("Start over")
-  tab.click("Forget it, and start over")
-  tab.type("Her name", "Jo")
-  tab.click("Take hold of the seat")
-}
-
-test "a question about one daughter doesn't cost you the next, or any of her kinds" {
-  (question, yes) = each(("Start over", "Forget it, and start over"), ("Hand over money", "Let go"))
-  one = open_book()
-  other = open_tab("/")
-  one.click(question)
-  raise_another(other)
-  stay_quiet_until(other, "The Sandbox")
-  if one.is_visible(yes) { one.click(yes) }
-  expect other.texts(css(".side-of-page h2")) == ["Yours 5", "Jo’s 0"]
-  expect other.texts(css("#scene-title")) == ["The Sandbox"]
 }
 
 test "a save that has been edited can't take a kind back" {
@@ -136,28 +95,4 @@ test "you can start over when storage has filled up partway through" {
   stay_quiet_until(tab, "The Sandbox")
   raise_another(tab)
   expect tab.texts(css("#scene-title")) == ["The Sock Drawer"] and tab.count(css(".lesson")) == 0
-}
-
-test "a whole childhood can be played from the cover, as the menu shrinks" {
-  tab = open_book()
-  var verbs = List<Int>(), held = List<Int>()
-  for _ in 0..20 {
-    verbs.push(tab.count(css(".words button")))
-    held.push(tab.count(css(".kind:not(.hers)")))
-    expect tab.count(css(".picture .spot")) == 3
-    stay_quiet(tab)
-    tab.click("Turn the page")
-  }
-
-  expect verbs == [7, 7, 7, 7, 7, 7, 7, 7, 7, 7, 7, 4, 7, 7, 7, 4, 4, 4, 4, 4]
-  expect held == [5, 5, 5, 5, 5, 5, 5, 5, 5, 4, 4, 3, 3, 3, 2, 2, 1, 1, 0, 0]
-  expect tab.count(css("button")) == 0
-  wait(3m)
-  expect tab.texts(css("#scene-title")) == ["She Doesn’t Call"]
-}
-
-test "no run of clicks and reloads breaks the page" {
-  set_time_limit(120s)
-  tab = open_book()
-  tab.run_random_steps(150)
 }

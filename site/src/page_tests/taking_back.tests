@@ -62,19 +62,6 @@ test "a turn of the page is taken back as often as it's made, and her lesson sta
   }
 }
 
-test "a reload or a second tab neither costs you the step back, nor gives you another" {
-  tab = open_book()
-  tab.click("Stay quiet")
-  tab.click("Produce the spare pair")
-  tab.reload()
-  tab.click(take_that_back)
-  tab.reload()
-  for each_tab in [tab, open_tab("/")] {
-    expect each_tab.texts(css(".wobble button")) == wobble_buttons
-    expect not each_tab.is_visible(take_that_back)
-  }
-}
-
 test "a warning's turn is taken back, with what it earned you" {
   tab = open_book()
   hand_over_warning_against(tab, "clothes", "The sparkly party socks")

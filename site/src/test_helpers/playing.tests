@@ -39,3 +39,11 @@ pub fn stay_quiet_until(tab: BrowserTab, title: Str) {
     tab.click("Turn the page")
   }
 }
+
+// Forgets this childhood, and begins another with a daughter called Jo.
+pub fn raise_another(tab: BrowserTab) {
+  tab.click("Start over")
+  tab.click("Forget it, and start over")
+  tab.type("Her name", "Jo")
+  tab.click("Take hold of the seat")
+}

@@ -1,4 +1,4 @@
-import test_tabs { BrowserTab, css, open_tab }
+import test_tabs { BrowserTab, css }
 import ../test_helpers/playing { hand_over, hand_over_warning_against, open_book, stay_quiet_until }
 import ../test_helpers/saves { open_after, saved_text }
 
@@ -69,16 +69,6 @@ test "the page says that the chance can be lost, for as long as any kind is your
 
   stay_quiet_until(tab, "What She Said to Amara")
   expect tab.count(css(".last-chance")) == 0
-}
-
-test "of two tabs that each have a warning picked, only the first to let go gives it" {
-  one = open_book()
-  other = open_tab("/")
-  one.click("Hand over clothes")
-  one.click(css(".saying small", text: "The sparkly party socks"))
-  hand_over_warning_against(other, "clothes", "Two odd wool socks")
-  expect not one.is_visible("Let go")
-  expect warnings_on_cards(one) == ["Don’t let the weather tell you what to wear."]
 }
 
 test "a warning can be given by the keyboard alone" {

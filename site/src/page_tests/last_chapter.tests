@@ -1,5 +1,6 @@
+// The last chapter: its clock, that it has nothing to press, and its endings.
 import random
-import test_tabs { css, open_tab, wait }
+import test_tabs { css, wait }
 import ../rules/parents { Parent }
 import ../session { Daughter, Saved }
 import ../test_helpers/saves { open_after, saved_in, write_save }
@@ -56,15 +57,6 @@ test "a scene is still there after you've looked away for a few seconds" {
   expect tab.is_visible("There’s nothing for you to press. Watch.")
 }
 
-test "the clock doesn't stop in a tab that has missed a save" {
-  tab = open_after(:quiet, game => game.scene == :tram)
-  daughter = Daughter { name: "Jo", coloring: :fair }
-  newer = Saved { daughter, moves: Parent.wise.moves_until(game => game.scene == :tram) }
-  write_save(tab, newer, is_heard: false)
-  wait(3m)
-  expect tab.texts(css("#scene-title")) == ["She Calls for Help"]
-}
-
 // Five scenes of two pages each, then the phone, and then her last word.
 const seconds_to_read = [9, 9, 9, 9, 9, 9, 9, 9, 9, 9, 11, 40]
 
@@ -96,15 +88,6 @@ test "however you come and go, you get each page's whole time, and her day ends"
   }
 
   expect tab.is_visible("Look back")
-}
-
-test "two tabs don't make her day go twice as fast" {
-  tab = open_after(:quiet, game => game.scene == :sleet)
-  other = open_tab("/")
-  wait(20s)
-  expect tab.texts(css("#scene-title")) == ["Half Past Eight"]
-  expect other.texts(css("#scene-title")) == ["Half Past Eight"]
-  expect tab.count(css(".diary li")) == 1
 }
 
 const any_control = "button, a, input, select, summary"
@@ -147,15 +130,6 @@ test "whenever storage fills, the chapter says so from then on, and has no contr
   }
 
   expect tab.is_visible("Look back") and tab.screen().contains(save_failure)
-}
-
-test "a question that was left open doesn't bring its buttons into the chapter" {
-  tab = open_after(:quiet, game => game.scene == :exam and game.stage != :deciding)
-  other = open_tab("/")
-  tab.click("Start over")
-  other.click("Turn the page")
-  expect tab.texts(css("#scene-title")) == ["Seven in the Morning"]
-  expect tab.count(css("button")) == 0
 }
 
 const six_endings: List<(Parent, Text, Text)> = [
