@@ -70,7 +70,7 @@ The story never says that something happened earlier in this childhood unless it
 
 Her thoughts keep to this too. She says "years ago" only of advice that's at least two years old, and that your advice or your warning has let her down only if she went by it and it went badly.
 
-To recall another pick, add it to rules/past.stet, write the second wording, and list it in keepsakes.tests.
+To recall another pick, add it to rules/past.stet, write the second wording, and list it in page_tests/recalling.tests.
 
 ## Limits
 

@@ -63,3 +63,12 @@ test "a screen reader is told what there is to pick from, and then what was pick
   tab.click("Advise: Two odd wool socks")
   expect tab.name_of(css(".picture")) == "She stands by what was picked: Two odd wool socks."
 }
+
+test "the picture rings the option that she leans to, and walks her to the one that's picked"
+    with test_tabs {
+  tab = open_book()
+  expect tab.attribute(css(".wish"), "cx") == "405"
+  tab.click("Advise: Two odd wool socks")
+  expect tab.count(css(".picked-2 .sparkles")) == 1 and tab.count(css(".wish")) == 0
+  expect (tab.attribute(css(".walker.her"), "style") else "").contains("605px")
+}

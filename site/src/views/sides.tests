@@ -71,43 +71,6 @@ test "what she says when she takes a kind fits the kind, and that she's taking i
   expect tab.texts(css(".news p")) == ["{lines(kind).1} She has taken over {kind.name}."]
 }
 
-test "she asks where your advice helped, and won't listen where it let her down" {
-  tab = open_book()
-  tab.click("Advise: Two odd wool socks")
-  tab.click("Turn the page")
-  tab.click("Advise: Through the gap in the hedge")
-  tab.click("Stay close, and let her feel it")
-  expect tab.texts(css(".standing"))[..3]
-    == ["She asks for your advice", "You haven’t advised her", "She has stopped listening"]
-
-  stay_quiet_until(tab, "No Training Wheels")
-  expect tab.count(css(".question")) == 0
-  tab.click("Advise: Walk the pond loop, then ride it")
-  expect tab.texts(css(".decided strong")) == ["Follow the big kids"]
-  tab.click("Stay close, and let her feel it")
-  expect tab.texts(css(".for-you"))
-    == ["She wishes she had listened. On balance, she wouldn’t ask you about routes."]
-  expect tab.texts(css("#card-routes .standing")) == ["She listens, but won’t ask"]
-  expect tab.attribute(css("#card-routes .judgment"), "aria-label") == "Judgment: 2 lessons"
-
-  tab.click("Turn the page")
-  expect tab.texts(css(".question q")) == ["What do you think I should be in the picture?"]
-}
-
-test "she still asks about a kind once it's hers, whether she took it or was handed it" {
-  taken = open_after(:wise, game => game.scene == :hike)
-  expect taken.texts(css(".tag")) == ["Age 11 · Clothes · hers to decide"]
-  expect taken.texts(css(".question q")) == ["Be honest. Is it going to rain?"]
-  taken.close()
-
-  handed = open_after(:wise, game => game.scene == :photo)
-  hand_over(handed, "clothes")
-  expect handed.texts(css(".tag")) == ["Age 7 · Clothes · hers to decide"]
-  expect handed.texts(css(".question q")) == ["What do you think I should be in the picture?"]
-  handed.click("Advise: The dinosaur suit")
-  expect handed.count(css(".question")) == 0
-}
-
 test "a card really crosses the page, on a laptop and on a phone" {
   width = each(1280, 390)
   tab = open_book()

@@ -1,11 +1,11 @@
 // Reading the marks and flags of "Looking back", by touch as well as by mouse and keyboard.
 import test_tabs { BrowserTab, css, role, wait }
-import ./rules/habits { Habit, Kind }
-import ./rules/parents { Parent }
-import ./rules/plot { Scene }
-import ./test_helpers/boxes { is_inside, window_of }
-import ./test_helpers/saves { open_with }
-import ./test_helpers/touch { middle_of, scroll_until }
+import ../rules/habits { Habit, Kind }
+import ../rules/parents { Parent }
+import ../rules/plot { Scene }
+import ../test_helpers/boxes { is_inside, window_of }
+import ../test_helpers/saves { open_with }
+import ../test_helpers/touch { middle_of, scroll_until }
 
 with test_tabs
 

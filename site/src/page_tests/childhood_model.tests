@@ -2,11 +2,11 @@
 // the plot as given and reads her picks off the page. It calls none of the rules' functions.
 import random
 import test_tabs { BrowserTab, css, wait }
-import ./rules/habits { Habit, Kind }
-import ./rules/parents { option_going }
-import ./rules/plot { Scene, outcome_of }
-import ./story/sayings { saying }
-import ./test_helpers/playing { open_book, take_that_back }
+import ../rules/habits { Habit, Kind }
+import ../rules/parents { option_going }
+import ../rules/plot { Scene, outcome_of }
+import ../story/sayings { saying }
+import ../test_helpers/playing { open_book, take_that_back }
 
 with test_tabs
 

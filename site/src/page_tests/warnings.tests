@@ -1,9 +1,9 @@
 // What comes of a warning, as a parent sees it on the page.
 import test_tabs { BrowserTab, css, wait }
-import ./test_helpers/playing {
+import ../test_helpers/playing {
   advise, hand_over_warning_against, open_book, stay_quiet, stay_quiet_until,
 }
-import ./test_helpers/saves { open_after }
+import ../test_helpers/saves { open_after }
 
 with test_tabs
 

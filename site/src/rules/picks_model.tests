@@ -1,5 +1,6 @@
 // Plays random childhoods beside a plain model of how she picks, written from README.md. The model
 // takes the plot as given, and calls none of the rules' functions.
+import test_tabs { role }
 import ./game { Game, Role, replay }
 import ./habits { Habit, Kind, Outcome }
 import ./parents { random_moves }
