@@ -116,7 +116,7 @@ Two more, in site/src/app.stet, rely on Stet's experimental model of a page.
 - Only beginning, playing, taking back and starting over write to the save.
 - Starting over needs a yes to a question. That it was the right question, about the same childhood, is only tested.
 
-The compiler also checks, by two lines in package.stet, that only game.stet asks the plot directly how a habit turns out, and that only questions.stet asks you to confirm anything. No rule is left to a check at run time, except that a save which can't be read opens at the cover.
+The compiler also checks, by two lines in package.stet, that only turn.stet asks the plot directly how a habit turns out, and that only questions.stet asks you to confirm anything. No rule is left to a check at run time, except that a save which can't be read opens at the cover.
 
 ## What's only tested
 

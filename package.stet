@@ -5,7 +5,7 @@ limits site
   may connect to self
 
   // How a habit turns out reaches her mind only as a memory that the game gives her.
-  only site/src/rules/game may use site/src/rules/plot.outcome_of
+  only site/src/rules/turn may use site/src/rules/plot.outcome_of
 
   // This file withdraws its question when the childhood that it's about changes.
   only site/src/views/questions may use widgets/dialog.confirm

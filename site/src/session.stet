@@ -1,9 +1,10 @@
 // The childhood that's being played, which is saved in the browser as a list of moves.
 import json { Json }
 import storage
-import ./rules/game { Move, replay }
 import ./rules/habits { Kind }
+import ./rules/moves { Move }
 import ./rules/past { past_of }
+import ./rules/replay { replay }
 import ./rules/slips { can_undo_last }
 
 pub type Coloring = fair | golden | tan | deep

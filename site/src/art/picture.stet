@@ -1,16 +1,17 @@
 // A scene's illustration: its backdrop and options, with the two of you in front.
-import ../rules/game { Game, Turn }
+import ../rules/game { Game }
 import ../rules/habits { Outcome }
 import ../rules/past { Past, past_of }
 import ../rules/plot { Scene }
+import ../rules/turn { Turn }
 import ./first_chapter
+import ./fourth_chapter
+import ./last_chapter
 import ./person { Person, Pose, adult, height, her_hair }
 import ./scenery { At, Cloud, ground, spot_x }
 import ./second_chapter
-import ./third_chapter
-import ./fourth_chapter
-import ./last_chapter
 import ./things { Sparkle }
+import ./third_chapter
 
 const her_first_x = 250
 

@@ -2,10 +2,10 @@
 // text, but the page is measured in rems, so 240 pixels with the usual text is laid out as 360 is
 // with text of 24.
 import test_tabs { BrowserTab, css, open_tab, wait }
-import ../rules/game { replay }
 import ../rules/habits { Kind }
 import ../rules/parents { Parent, is_over, random_moves }
 import ../rules/plot { Scene }
+import ../rules/replay { replay }
 import ../test_helpers/boxes { is_inside, is_wholly_inside, window_of }
 import ../test_helpers/playing { hand_over, open_book }
 import ../test_helpers/saves { open_after, open_with, save_of, write_save }

@@ -1,10 +1,12 @@
 // Later words and pictures recall a pick only in a childhood where it was made.
 import test_tabs { BrowserTab, css, wait }
-import ../rules/game { Game, Move, replay }
+import ../rules/game { Game }
 import ../rules/habits { Pick }
+import ../rules/moves { Move }
 import ../rules/parents { random_moves }
 import ../rules/past { past_of }
 import ../rules/plot { Scene }
+import ../rules/replay { replay }
 import ../story/endings { ending_of }
 import ../story/retelling { retelling }
 import ../story/telling { telling }

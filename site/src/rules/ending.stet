@@ -1,7 +1,8 @@
 // Whether she calls home, and what kind of day she has had.
-import ./game { Game, Turn }
+import ./game { Game }
 import ./habits { Kind, Outcome }
 import ./mind { Mind }
+import ./turn { Turn }
 
 pub const kinds_for_a_call = 3
 

@@ -1,7 +1,7 @@
-import ./game { replay }
 import ./habits { Habit }
 import ./parents { Parent, is_over, play_until }
 import ./plot { Scene }
+import ./replay { replay }
 
 fn ending(parent: Parent) -> (Contact, Day) {
   finished = replay(parent.moves_until(is_over))

@@ -1,92 +1,12 @@
 // One childhood, and the moves that take it from the first scene to the last. `play` is the only
 // way to change a Game, so its claims hold for everything that the page can do.
-import json { Json }
 import ./custody { Custody, Handover }
-import ./habits { Habit, Kind, Outcome, Pick }
+import ./habits { Habit, Kind, Pick }
 import ./mind { Advice, Memory, Mind, Turning, Verdict, verdict }
+import ./moves { Move, kind_handed_over }
 import ./plot { Scene, outcome_of }
-import ./reasons { Reason, reason }
-
-pub type Move =
-  | choose(Pick)
-  | advise(Pick)
-  | stay_quiet
-  | step_in
-  | let_her_feel_it
-  | hand_over(Kind)
-  | hand_over_with_warning(Habit)  // This hands over the habit's kind.
-  | turn_page
-  | time_passes  // The clock makes this move, and only in the last chapter.
-
-pub Move is Json
-
-spec fn kind_handed_over(move: Move) -> Kind? {
-  match move {
-    :hand_over(kind) => kind
-    :hand_over_with_warning(habit) => habit.kind
-    else => none
-  }
-}
-
-pub type Role = chose | advised(Pick) | stayed_quiet
-
-// What happened in one scene. There's no reason if you chose for her.
-pub data Turn {
-  scene: Scene,
-  role: Role,
-  pick: Pick,
-  reason: Reason? = none,
-  was_rescued: Bool = false,
-}
-
-pub fn Turn.habit(self) -> Habit { @scene.options[@pick] }
-pub fn Turn.outcome(self) -> Outcome { outcome_of(@habit()) }
-
-// A result is hers to feel only if the choice was hers and nobody put it right for her.
-pub fn Turn.was_felt(self) -> Bool { @role != :chose and not @was_rescued }
-
-pub fn Turn.advice(self) -> Advice? {
-  :advised(advised) = @role else return none
-  Advice {
-    habit: @scene.options[advised],
-    verdict: verdict(advised == @pick, @outcome()),
-    age: @scene.age,
-  }
-}
-
-// A warning is only judged when it turns her, and then as advice that she followed would be.
-pub fn Turn.turning(self) -> Turning? {
-  some(:your_warning(habit)) = @reason else return none
-  Turning { habit, verdict: verdict(true, @outcome()) }
-}
-
-// Pointing her to the best option never costs you her trust, and pointing her to the worst never
-// earns it.
-pub proof fn advice_is_judged_fairly(turn: Turn) {
-  claim if turn.advice() is some(advice) and outcome_of(advice.habit) == :well {
-    advice.verdict != :misled
-  }
-
-  claim if turn.advice() is some(advice) and outcome_of(advice.habit) == :badly {
-    advice.verdict != :helped
-  }
-}
-
-// Each piece of advice gets the verdict that it has earned. Without this, one that earned nothing
-// would be fair too.
-pub proof fn advice_gets_its_due(turn: Turn) {
-  claim (turn.advice() is none) == (turn.role is not :advised(_))
-  claim if turn.role is :advised(advised) and turn.advice() is some(advice) {
-    spec outcome = outcome_of(turn.scene.options[turn.pick])
-    spec was_followed = advised == turn.pick
-    spec is_glad = was_followed and outcome == :well
-    spec wishes_she_had_listened = not was_followed and outcome == :badly
-    spec was_let_down = was_followed and outcome == :badly
-    spec did_better_alone = not was_followed and outcome == :well
-    (advice.verdict == :helped) == (is_glad or wishes_she_had_listened)
-      and (advice.verdict == :misled) == (was_let_down or did_better_alone)
-  }
-}
+import ./reasons { reason }
+import ./turn { Role, Turn }
 
 pub type Stage =
   | deciding
@@ -504,71 +424,4 @@ fn Game.pass_time(edit self) {
     :last_word => @stage = :over
     :wobbling(_) | :over => {}
   }
-}
-
-// Only the moves are saved, so even a save that has been edited by hand keeps the rules.
-pub fn replay(moves: [Move]) -> Game {
-  claim identical(result, after_all(moves))
-
-  // Whatever is added to a save, she keeps each lesson that she knew, and each kind that she had
-  // with its warning or its lack of one.
-  claim every count in 0..=moves.size { keeps_what_she_had(after_all(moves[..count]), result) }
-
-  // Whether the last move can be taken back depends on what it handed to her.
-  claim if moves.last() is some(last) {
-    kinds_follow(after_all(moves[..moves.size - 1]), last, result)
-  }
-
-  // The page replays its save each time that it opens, so a panic would shut the book for good.
-  claim never panics
-  claim terminates
-
-  var game = Game()
-  for made, move in moves {
-    invariant identical(game, after_all(moves[..made]))
-    invariant every count in 0..=made { keeps_what_she_had(after_all(moves[..count]), game) }
-    invariant if made > 0 {
-      kinds_follow(after_all(moves[..made - 1]), moves[made - 1], game)
-    }
-
-    _ = game.play(move)
-  }
-
-  game
-}
-
-// A claim can't call `play`, which edits its game.
-fn after(game: Game, move: Move) -> Game {
-  var next = game
-  _ = next.play(move)
-  next
-}
-
-spec fn after_all(moves: [Move]) -> Game {
-  last = moves.last() else return Game()
-  after(after_all(moves[..moves.size - 1]), last)
-}
-
-spec fn kinds_follow(earlier: Game, move: Move, later: Game) -> Bool {
-  if earlier.is_last_chapter() { return later.is_last_chapter() }
-  every kind: Kind {
-    spec is_taken = move == :turn_page and later.scene.age >= earlier.custody.wanted_at(kind)
-    spec crosses = earlier.allows(move) and (kind_handed_over(move) == kind or is_taken)
-    later.custody.is_hers(kind) == (earlier.custody.is_hers(kind) or crosses)
-  }
-}
-
-spec fn keeps_what_she_had(earlier: Game, later: Game) -> Bool {
-  keeps_kinds = every kind: Kind {
-    if earlier.custody.is_hers(kind) {
-      later.custody.handover(kind) == earlier.custody.handover(kind)
-        and later.mind.warning(kind) == earlier.mind.warning(kind)
-    }
-  }
-
-  keeps_lessons = every habit: Habit {
-    if earlier.mind.felt(habit) is not none { later.mind.felt(habit) == earlier.mind.felt(habit) }
-  }
-
-  keeps_kinds and keeps_lessons
 }

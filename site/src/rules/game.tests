@@ -1,4 +1,5 @@
 import ./parents { Parent, is_over }
+import ./replay { replay }
 
 fn whole_game(parent: Parent) -> Game { replay(parent.moves_until(is_over)) }
 

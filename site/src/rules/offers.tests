@@ -1,5 +1,5 @@
-import ./game { replay }
 import ./parents { Parent }
+import ./replay { replay }
 
 fn opening_of(scene: Scene) -> Game {
   replay(Parent.quiet.moves_until(game => game.scene == scene))

@@ -1,7 +1,8 @@
 // Ways of playing a whole childhood, for other tests to use.
 import random
-import ./game { Game, Move }
+import ./game { Game }
 import ./habits { Habit, Kind, Outcome, Pick }
+import ./moves { Move }
 import ./plot { Scene, outcome_of }
 
 // A wise parent always advises the best option, and a patient one does so only in the second

@@ -1,10 +1,12 @@
 // Plays random childhoods beside a plain model of how she picks, written from README.md. The model
 // takes the plot as given, and calls none of the rules' functions.
 import test_tabs { role }
-import ./game { Game, Role, replay }
+import ./game { Game }
 import ./habits { Habit, Kind, Outcome }
 import ./parents { random_moves }
 import ./plot { Scene, outcome_of }
+import ./replay { replay }
+import ./turn { Role }
 
 // All that she knows of one kind.
 data Model {

@@ -1,6 +1,7 @@
 // Which slips of the thumb can be taken back.
-import ./game { Move, replay }
 import ./habits { Kind }
+import ./moves { Move }
+import ./replay { replay }
 
 // Whether the last of these moves may be undone, which is done by leaving it out of the replay.
 pub fn can_undo_last(moves: [Move]) -> Bool {

@@ -1,10 +1,11 @@
 // The sentences that say what she's thinking, and what a scene has changed.
 import ../rules/custody { Passing }
-import ../rules/game { Game, Turn }
+import ../rules/game { Game }
 import ../rules/habits { Habit, Kind, Outcome }
 import ../rules/mind { Verdict }
 import ../rules/past { past_of }
 import ../rules/reasons { Reason }
+import ../rules/turn { Turn }
 import ./lessons { lesson }
 import ./sayings { saying }
 import ./telling { telling }

@@ -1,8 +1,9 @@
 // The lines that each ending gives to one pick of her last day.
 import ../rules/ending { Contact, Day, contact, last_day, pick_to_tell }
-import ../rules/game { Game, Turn }
+import ../rules/game { Game }
 import ../rules/habits { Habit }
 import ../rules/mind { Verdict }
+import ../rules/turn { Turn }
 import ./sayings { saying }
 
 // Returns none until her last day has a pick to tell of.

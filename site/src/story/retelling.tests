@@ -1,7 +1,7 @@
-import ../rules/game { replay }
 import ../rules/habits { Outcome }
 import ../rules/parents { random_moves }
 import ../rules/plot { Scene }
+import ../rules/replay { replay }
 
 // A word for each option of her last day, in the plot's order.
 const keywords = [

@@ -1,7 +1,8 @@
 // Reading and writing the browser's save, as an earlier visit or another tab would have left it.
 import json
 import test_tabs { BrowserTab, open_tab }
-import ../rules/game { Game, Move }
+import ../rules/game { Game }
+import ../rules/moves { Move }
 import ../rules/parents { Parent }
 import ../session { Daughter, Saved }
 

@@ -1,9 +1,10 @@
 // Looking back, once the last chapter is over: the whole childhood on one chart.
 import icons { Icon }
 import ../rules/ending { kinds_for_a_call, last_day_mishaps, trusted_kinds }
-import ../rules/game { Game, Turn }
+import ../rules/game { Game }
 import ../rules/habits { Habit, Kind, Outcome }
 import ../rules/plot { Scene }
+import ../rules/turn { Turn }
 import ../session
 import ../story/endings { listed }
 import ../story/narration

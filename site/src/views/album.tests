@@ -1,6 +1,6 @@
 import test_tabs { css, wait }
-import ../rules/game { replay }
 import ../rules/parents { Parent, is_over }
+import ../rules/replay { replay }
 import ../test_helpers/saves { open_after, open_with }
 
 with test_tabs

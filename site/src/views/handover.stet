@@ -1,7 +1,7 @@
 // Asks whether you mean to hand a kind over, and what warning should go with it.
 import widgets/dialog
-import ../rules/game { Move }
 import ../rules/habits { Habit, Kind }
+import ../rules/moves { Move }
 import ../rules/offers { first_offer, warnings_to_pick_from }
 import ../session
 import ../story/sayings { saying }

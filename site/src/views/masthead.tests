@@ -1,6 +1,6 @@
 import test_tabs { css }
-import ../rules/game { replay }
 import ../rules/parents { Parent }
+import ../rules/replay { replay }
 import ../test_helpers/playing { open_book }
 import ../test_helpers/saves { open_after }
 

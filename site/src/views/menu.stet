@@ -1,8 +1,8 @@
 // What you can do in a scene. Each button is drawn only if the rules allow its move, which is how
 // the menu shrinks.
 import icons { Icon }
-import ../rules/game { Move }
 import ../rules/habits { Pick }
+import ../rules/moves { Move }
 import ../rules/reasons { reason }
 import ../session
 import ../story/narration

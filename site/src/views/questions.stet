@@ -1,7 +1,7 @@
 // The questions that come before a step that can't be undone.
 import widgets/dialog
-import ../rules/game { Move }
 import ../rules/habits { Kind }
+import ../rules/moves { Move }
 import ../session
 import ./handover { Handover }
 

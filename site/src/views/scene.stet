@@ -1,8 +1,8 @@
 // One scene: what's happening, and then either the menu or what came of it.
 import icons { Icon }
 import ../art/picture { Picture }
-import ../rules/game { Turn }
 import ../rules/habits { Kind }
+import ../rules/turn { Turn }
 import ../session
 import ../story/narration
 import ../story/telling { telling }

@@ -1,7 +1,7 @@
 // The bar above the picture, which shows who holds each kind on a narrow screen.
 import test_tabs { BoundingBox, css, wait }
-import ../rules/game { Move }
 import ../rules/habits { Kind }
+import ../rules/moves { Move }
 import ../test_helpers/boxes { is_inside, is_wholly_inside, right_of }
 import ../test_helpers/playing { hand_over, open_book }
 import ../test_helpers/saves { save_of, write_save }
