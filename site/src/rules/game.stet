@@ -1,10 +1,11 @@
 // One childhood, and the moves that take it from the first scene to the last. `play` is the only
 // way to change a Game, so its claims hold for everything that the page can do.
-import ./custody { Custody, Handover }
+import ./custody { Custody }
 import ./habits { Habit, Kind, Pick }
-import ./mind { Advice, Memory, Mind, Turning, Verdict, verdict }
-import ./moves { Move, kind_handed_over }
+import ./mind { Memory, Mind }
+import ./moves { Move }
 import ./plot { Scene, outcome_of }
+import ./promises
 import ./reasons { reason }
 import ./turn { Role, Turn }
 
@@ -125,229 +126,19 @@ fn Game.can_hand_over(self, kind: Kind) -> Bool {
   @stage is not :wobbling(_) and not @custody.is_hers(kind)
 }
 
-pub proof fn is_never_stuck(game: Game) {
-  claim game.stage == :over
-    or game.allows(:stay_quiet)
-    or game.allows(:let_her_feel_it)
-    or game.allows(:turn_page)
-    or game.allows(:time_passes)
-}
-
-// At most this many more moves can be made: three in each scene, two in the evening, and one to
-// hand over each kind.
-spec fn moves_left(game: Game) -> Int {
-  claim result >= 0
-
-  in_this_scene = match game.stage {
-    :deciding => 5
-    :wobbling(_) => 4
-    :settled(_) => 3
-    :by_the_phone => 2
-    :last_word => 1
-    :over => 0
-  }
-
-  3 * (Int(Scene.kitchen) - Int(game.scene))
-    + in_this_scene
-    + Kind.all.count(kind => not game.custody.is_hers(kind))
-}
-
-// Every scene has a way that doesn't go badly, so no advice can lead her back into a felt mistake.
-pub proof fn never_repeats_a_mistake(game: Game, advised: Habit?) {
-  spec pick = game.mind.decide(game.scene.options, advised)
-  claim game.mind.felt(game.scene.options[pick]) != :badly
-}
-
-// She leaves out the option that you warned her against, and takes the stronger of the other two,
-// unless one of these stands in the way.
-pub proof fn a_warning_rules_its_habit_out(game: Game, advised: Habit?) {
-  spec mind = game.mind
-  spec kind = game.scene.kind()
-  spec pick = mind.decide(game.scene.options, advised)
-  claim if mind.warning(kind) is some(habit)
-      and mind.felt(habit) is none
-      and advised != habit
-      and mind.trust(kind) >= 0
-      and not mind.turnings.any(t => t.habit == habit and t.verdict == :misled) {
-    spec pulls = game.scene.options.map(option => mind.pull(option, advised))
-    game.scene.options[pick] != habit and every other in 0..3 {
-      game.scene.options[other] == habit
-        or pulls[other] < pulls[pick]
-        or (pulls[other] == pulls[pick] and other >= pick)
-    }
-  } else {
-    pick == mind.favorite(game.scene.options, advised)
-  }
-}
-
 // Returns false, and changes nothing, if the move isn't allowed now.
 pub fn Game.play(edit self, move: Move) -> Bool {
   claim result == old @allows(move)
   claim if not result { identical(self, old self) }
 
-  // Every move brings the end nearer. Some move is always allowed, so every game gets there.
-  claim if result { moves_left(self) < moves_left(old self) }
-
-  // No scene is skipped, and none is left until its decision is settled.
-  claim if result and old @stage is :settled(_) and move is :turn_page | :time_passes {
-    if (old @scene).next() is some(next) {
-      @scene == next and @stage == :deciding
-    } else {
-      @stage == :by_the_phone
-    }
-  } else {
-    @scene == old @scene
-  }
-
-  claim if kind_handed_over(move) is not none { @stage == old @stage }
-
-  // Nothing that she has claimed ever comes back.
-  claim every kind: Kind {
-    if old @custody.is_hers(kind) { @custody.handover(kind) == old @custody.handover(kind) }
-  }
-
-  // A kind crosses just when you hand it over, or when a scene opens at the age that she wants it.
-  claim every kind: Kind {
-    if old @custody.is_hers(kind) {
-      @custody.is_hers(kind)
-    } else if result and kind_handed_over(move) == kind {
-      @custody.handover(kind) == some(Handover { passing: :handed, scene: @scene })
-    } else if @scene != old @scene and @scene.age >= old @custody.wanted_at(kind) {
-      @custody.handover(kind) == some(Handover { passing: :taken, scene: @scene })
-    } else {
-      not @custody.is_hers(kind)
-    }
-  }
-
-  // A kind gets its warning just as you hand it over with one, and that's never changed.
-  claim every kind: Kind {
-    if result and move is :hand_over_with_warning(habit) and habit.kind == kind {
-      old @mind.warning(kind) is none and @mind.warning(kind) == habit
-    } else {
-      @mind.warning(kind) == old @mind.warning(kind)
-    }
-  }
-
-  // Letting go teaches her nothing, with a warning or without.
-  claim if kind_handed_over(move) is not none { identical(@mind.memories, old @mind.memories) }
-
-  // Choosing for her makes her want that kind two years sooner, and nothing else moves that age.
-  claim every kind: Kind {
-    spec was_chosen_in = result and move is :choose(_) and kind == @scene.kind()
-    @custody.wanted_at(kind) == old @custody.wanted_at(kind) - if was_chosen_in { 2 } else { 0 }
-  }
-
-  // She learns about a habit only by choosing it herself and being left with what came of it.
-  claim every habit: Habit {
-    if @mind.felt(habit) != old @mind.felt(habit) {
-      old @mind.felt(habit) is none
-        and move is not :choose(_)
-        and move != :step_in
-        and @stage is :settled(turn)
-        and turn.habit() == habit
-        and turn.was_felt()
-        and @mind.felt(habit) == some(outcome_of(habit))
-    }
-  }
-
-  // And she always does learn from that.
-  claim if result
-      and move is :advise(_) | :stay_quiet | :let_her_feel_it | :time_passes
-      and @stage is :settled(turn) {
-    @mind.memories.has(turn.habit())
-  }
-
-  // A memory has the age at which she made it, and is never changed afterward.
-  claim every habit: Habit {
-    if (old @mind).memories.get(habit) is some(memory) {
-      @mind.memories.get(habit) == memory
-    } else if @mind.memories.get(habit) is some(memory) {
-      memory.age == @scene.age
-    }
-  }
-
-  // If you say nothing, she does what she was leaning toward.
-  claim if result and move == :stay_quiet {
-    @stage is :wobbling(turn) | :settled(turn) and turn.pick == old @leaning()
-  }
-
-  // Unless you choose for her, the pick comes from her mind alone.
-  claim if result and old @stage == :deciding and @stage is :wobbling(turn) | :settled(turn) {
-    turn.scene == old @scene
-      and turn.pick == match move {
-        :choose(pick) => pick
-        :advise(pick) => old @mind.decide(@scene.options, @scene.options[pick])
-        else => old @mind.decide(@scene.options, none)
-      }
-  }
-
-  // A decision is recorded with the part that you really played. It stays open just when it was her
-  // own, is going badly, and is of a kind that's still yours.
-  claim if result and old @stage == :deciding and kind_handed_over(move) is none {
-    @stage is :wobbling(turn) | :settled(turn)
-      and not turn.was_rescued
-      and turn.role == match move {
-        :choose(_) => Role.chose
-        :advise(pick) => Role.advised(pick)
-        else => Role.stayed_quiet
-      }
-      and (@stage is :wobbling(_))
-        == (move is not :choose(_)
-          and outcome_of(@scene.options[turn.pick]) == :badly
-          and not @custody.is_hers(@scene.kind()))
-  }
-
-  // The reason that she gives is the one that she had as she decided.
-  claim if result and old @stage == :deciding and @stage is :wobbling(turn) | :settled(turn) {
-    turn.reason == match move {
-      :choose(_) => none
-      :advise(pick) => some(reason(old @mind, @scene.options, @scene.options[pick]))
-      else => some(reason(old @mind, @scene.options, none))
-    }
-  }
-
-  // Stepping in only spares her the result. It doesn't change what she picked.
-  claim if result and old @stage is :wobbling(turn) {
-    @stage == :settled(Turn { ..turn, was_rescued: move == :step_in })
-  }
-
-  // Each decision goes into the history once, as it's settled, and is never rewritten.
-  claim if old @stage is not :settled(_) and @stage is :settled(turn) {
-    @turns == old @turns + [turn]
-  } else {
-    @turns == old @turns
-  }
-
-  // The advice that she remembers is the advice that you gave, judged by what happened next.
-  claim if result and move is :advise(pick) {
-    @stage is :wobbling(turn) | :settled(turn)
-      and @mind.advice
-        == old @mind.advice + [
-          Advice {
-            habit: @scene.options[pick],
-            verdict: verdict(pick == turn.pick, outcome_of(@scene.options[turn.pick])),
-            age: @scene.age,
-          },
-        ]
-  } else {
-    @mind.advice == old @mind.advice
-  }
-
-  // A warning is counted just when it's her reason, and by how the thing that she did instead went.
-  claim if result
-      and old @stage == :deciding
-      and @stage is :wobbling(turn) | :settled(turn)
-      and turn.reason is some(:your_warning(habit)) {
-    spec earned = match outcome_of(@scene.options[turn.pick]) {
-      :well => Verdict.helped
-      :so_so => Verdict.unclear
-      :badly => Verdict.misled
-    }
-
-    @mind.turnings == old @mind.turnings + [Turning { habit, verdict: earned }]
-  } else {
-    @mind.turnings == old @mind.turnings
-  }
+  // These are README.md's rules, each of which promises.stet spells out.
+  claim promises.every_game_can_be_played_to_its_end(old self, move, self)
+  claim promises.each_kind_belongs_to_one_of_you(old self, move, self)
+  claim promises.you_can_do_all_that_the_story_offers(old self, move, self)
+  claim promises.she_gains_judgment_only_by_feeling(old self, move, self)
+  claim promises.she_goes_by_what_she_has_felt_and_heard(old self, move, self)
+  claim promises.a_kind_carries_one_warning(old self, move, self)
+  claim promises.advice_counts_by_how_it_turned_out(old self, move, self)
 
   if not @allows(move) { return false }
   match move {

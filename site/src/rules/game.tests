@@ -1,3 +1,4 @@
+import ./custody { Handover }
 import ./parents { Parent, is_over }
 import ./replay { replay }
 
