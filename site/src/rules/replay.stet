@@ -11,9 +11,10 @@ pub fn replay(moves: [Move]) -> Game {
   // with its warning or its lack of one.
   claim every count in 0..=moves.size { keeps_what_she_had(after_all(moves[..count]), result) }
 
-  // Whether the last move can be taken back depends on what it handed to her.
+  // slips.stet needs these two facts about the last move, to prove which moves can be undone.
   claim if moves.last() is some(last) {
-    kinds_follow(after_all(moves[..moves.size - 1]), last, result)
+    spec earlier = after_all(moves[..moves.size - 1])
+    stays_in_last_chapter(earlier, result) and gains_just_what_crossed(earlier, last, result)
   }
 
   // The page replays its save each time that it opens, so a panic would shut the book for good.
@@ -25,7 +26,9 @@ pub fn replay(moves: [Move]) -> Game {
     invariant identical(game, after_all(moves[..made]))
     invariant every count in 0..=made { keeps_what_she_had(after_all(moves[..count]), game) }
     invariant if made > 0 {
-      kinds_follow(after_all(moves[..made - 1]), moves[made - 1], game)
+      spec earlier = after_all(moves[..made - 1])
+      stays_in_last_chapter(earlier, game)
+        and gains_just_what_crossed(earlier, moves[made - 1], game)
     }
 
     _ = game.play(move)
@@ -46,8 +49,15 @@ spec fn after_all(moves: [Move]) -> Game {
   after(after_all(moves[..moves.size - 1]), last)
 }
 
-spec fn kinds_follow(earlier: Game, move: Move, later: Game) -> Bool {
-  if earlier.is_last_chapter() { return later.is_last_chapter() }
+// No move leads back out of the last chapter.
+spec fn stays_in_last_chapter(earlier: Game, later: Game) -> Bool {
+  if earlier.is_last_chapter() { later.is_last_chapter() }
+}
+
+// Until the last chapter, a move leaves her with the kinds that she had, any that it handed over,
+// and any that she took as it turned the page. A move that isn't allowed gives her none.
+spec fn gains_just_what_crossed(earlier: Game, move: Move, later: Game) -> Bool {
+  if earlier.is_last_chapter() { return true }
   every kind: Kind {
     spec is_taken = move == :turn_page and later.scene.age >= earlier.custody.wanted_at(kind)
     spec crosses = earlier.allows(move) and (kind_handed_over(move) == kind or is_taken)
