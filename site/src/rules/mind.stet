@@ -138,6 +138,9 @@ pub fn Mind.has_standing_advice(self, habit: Habit) -> Bool {
     and not @advice.any(advice => advice.habit == habit and advice.verdict == :misled)
 }
 
+// A felt mistake has to stay behind a warned habit, at -5, even when you advise that mistake and
+// she trusts you, which adds 5. That's why it weighs -11, and at -10 a warning could turn her to
+// it.
 table weight_of_memory(felt: Outcome?) -> Int {
   some(:well)  => 6
   none         => 0
@@ -170,8 +173,8 @@ pub fn Mind.heeds(self, habit: Habit, advised: Habit?) -> Bool {
     and not @has_dropped(habit)
 }
 
-// This puts a habit behind everything but a mistake that she has felt, which no warning outweighs.
-// No scene has two of those, so she leaves the habit out.
+// This is below a so-so memory, at -3 or more, and above a felt mistake, at -6 or less, which no
+// warning outweighs. No scene has two mistakes, so she leaves the warned habit out.
 const pull_of_a_warned_habit = -5
 
 fn Mind.pull_once_warned(self, habit: Habit, advised: Habit?) -> Int {
@@ -244,23 +247,9 @@ pub fn Mind.turned_from(self, options: Options, advised: Habit?) -> Habit? {
   if @decide(options, advised) == favorite { none } else { options[favorite] }
 }
 
-// Two daughters who have felt the same about these options and heard the same from you choose
-// alike, whatever else has happened to them.
-pub proof fn only_experience_and_advice_count(
-  one: Mind,
-  other: Mind,
-  options: Options,
-  advised: Habit?,
-) {
-  require every habit in options { one.felt(habit) == other.felt(habit) }
-  require one.advice == other.advice and one.turnings == other.turnings
-  require every kind: Kind { one.warning(kind) == other.warning(kind) }
-  claim one.decide(options, advised) == other.decide(options, advised)
-}
-
 // Swap the options for any others of which she has felt and heard the same, and she picks the one
-// in the same place. So nothing about a habit itself can sway her, least of all how it will turn
-// out.
+// in the same place, whatever else has happened to her. So only her experience and your words
+// count, and nothing about a habit itself can sway her, least of all how it will turn out.
 pub proof fn she_cannot_see_ahead(
   one: Mind,
   options: Options,
