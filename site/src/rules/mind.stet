@@ -139,8 +139,7 @@ pub fn Mind.has_standing_advice(self, habit: Habit) -> Bool {
 }
 
 // A felt mistake has to stay behind a warned habit, at -5, even when you advise that mistake and
-// she trusts you, which adds 5. That's why it weighs -11, and at -10 a warning could turn her to
-// it.
+// she trusts you, which adds 5. So it weighs -11. At -10, a warning could turn her to it.
 table weight_of_memory(felt: Outcome?) -> Int {
   some(:well)  => 6
   none         => 0

@@ -1,6 +1,7 @@
 // What a move may do to a game, under the names that README.md gives its rules. `Game.play` claims
 // each `pub spec fn` here, of the game before the move and the game after it. Below a rule are the
 // lemmas about a game that complete it.
+import ./custody { Handover }
 import ./game { Game }
 import ./habits { Habit, Kind }
 import ./mind { Advice, Turning, Verdict, verdict }
@@ -8,7 +9,6 @@ import ./moves { Move, kind_handed_over }
 import ./plot { Scene, outcome_of }
 import ./reasons { reason }
 import ./turn { Role, Turn }
-import ./custody { Handover }
 
 pub spec fn every_game_can_be_played_to_its_end(earlier: Game, move: Move, later: Game) -> Bool {
   was_made = earlier.allows(move)
@@ -16,7 +16,7 @@ pub spec fn every_game_can_be_played_to_its_end(earlier: Game, move: Move, later
   // Some move is always allowed, so every game gets there.
   brings_the_end_nearer = if was_made { moves_left(later) < moves_left(earlier) }
 
-  // Nor is a scene left until its decision is settled.
+  // A scene is left only for the next one, and only once its decision is settled.
   skips_no_scene = if was_made
       and earlier.stage is :settled(_)
       and move is :turn_page | :time_passes {
@@ -112,7 +112,7 @@ pub spec fn you_can_do_all_that_the_story_offers(earlier: Game, move: Move, late
           and not later.custody.is_hers(later.scene.kind()))
   }
 
-  // It doesn't change what she picked.
+  // Stepping in doesn't change what she picked.
   stepping_in_only_spares_her = if was_made and earlier.stage is :wobbling(turn) {
     later.stage == :settled(Turn { ..turn, was_rescued: move == :step_in })
   }
@@ -132,7 +132,7 @@ pub spec fn you_can_do_all_that_the_story_offers(earlier: Game, move: Move, late
 }
 
 pub spec fn she_gains_judgment_only_by_feeling(earlier: Game, move: Move, later: Game) -> Bool {
-  // That holds with a warning or without.
+  // It makes no difference whether a warning goes with the kind.
   letting_go_teaches_nothing = if kind_handed_over(move) is not none {
     identical(later.mind.memories, earlier.mind.memories)
   }
