@@ -15,10 +15,6 @@ import ./third_chapter
 
 const her_first_x = 250
 
-fn current_turn(game: Game) -> Turn? {
-  if game.stage is :wobbling(turn) | :settled(turn) { turn } else { none }
-}
-
 // A result that you've put right is, as far as she knows, nothing much.
 fn mood(turn: Turn) -> Outcome? {
   if turn.was_rescued { none } else { turn.outcome() }
@@ -32,7 +28,7 @@ table pose_for(mood: Outcome?) -> Pose {
 }
 
 fn her_x(game: Game) -> Int {
-  turn = current_turn(game) else return her_first_x
+  turn = game.current_turn() else return her_first_x
   spot_x(turn.pick) - 100
 }
 
@@ -47,13 +43,13 @@ fn your_x(game: Game) -> Int {
 }
 
 fn your_pose(game: Game) -> Pose {
-  if current_turn(game) is some(turn) and mood(turn) == :badly { return :worried }
+  if game.current_turn() is some(turn) and mood(turn) == :badly { return :worried }
   if game.is_hers() { :calm } else { :reaching }
 }
 
 pub view Picture(game: Game, description: Str) {
   live age = game.scene.age
-  live turn = current_turn(game)
+  live turn = game.current_turn()
   live picked = if @turn is some(turn) { Int(turn.pick) } else { -1 }
 
   <svg

@@ -29,8 +29,12 @@ pub fn contact(mind: Mind) -> Contact {
   if trusted >= kinds_for_a_call { :call } else if trusted > 0 { :message } else { :silence }
 }
 
+pub fn last_day_turns(game: Game) -> List<Turn> {
+  game.turns.filter(turn => turn.scene.chapter == :last)
+}
+
 pub fn last_day_mishaps(game: Game) -> Size {
-  game.turns.count(turn => turn.scene.chapter == :last and turn.outcome() == :badly)
+  last_day_turns(game).count(turn => turn.outcome() == :badly)
 }
 
 // Anyone can shrug off one mishap.
@@ -59,7 +63,7 @@ pub fn pick_to_tell(game: Game) -> Turn? {
     }
   }
 
-  day = game.turns.filter(turn => turn.scene.chapter == :last)
+  day = last_day_turns(game)
   if day.first_where(turn => turn.turning() is not none) is some(turned) { return turned }
   if last_day(game) == :hard { return day.first_where(turn => turn.outcome() == :badly) }
   if day.first_where(turn => turn.outcome() == :well) is some(best) { return best }

@@ -63,6 +63,11 @@ pub fn Game.is_last_chapter(self) -> Bool { @scene.chapter == :last }
 pub fn Game.is_evening(self) -> Bool { @stage is :by_the_phone | :last_word | :over }
 pub fn Game.is_hers(self) -> Bool { @custody.is_hers(@scene.kind()) }
 
+// The turn of the scene at hand, once something has been picked.
+pub fn Game.current_turn(self) -> Turn? {
+  if @stage is :wobbling(turn) | :settled(turn) { turn } else { none }
+}
+
 // What she'll do if you say nothing.
 pub fn Game.leaning(self) -> Pick { @mind.decide(@scene.options, none) }
 

@@ -52,3 +52,5 @@ pub type Outcome = well | so_so | badly
 // Every scene offers three options, and a pick is the position of one.
 pub type Options = [Habit; 3]
 pub type Pick = Int where 0 <= it < 3
+
+pub const picks: [Pick; 3] = [0, 1, 2]

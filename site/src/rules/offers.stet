@@ -1,11 +1,9 @@
 // What you can warn her against as you hand a kind over.
 import ./game { Game }
-import ./habits { Habit, Kind, Pick }
+import ./habits { Habit, Kind, Pick, picks }
 import ./plot { Scene }
 
 pub data Offer { scene: Scene, pick: Pick }
-
-const picks: [Pick; 3] = [0, 1, 2]
 
 // Where the story first has this habit as an option.
 pub fn first_offer(habit: Habit) -> Offer {

@@ -1,7 +1,7 @@
 // Ways of playing a whole childhood, for other tests to use.
 import random
 import ./game { Game }
-import ./habits { Habit, Kind, Outcome, Pick }
+import ./habits { Habit, Kind, Outcome, Pick, picks }
 import ./moves { Move }
 import ./plot { Scene, outcome_of }
 
@@ -64,8 +64,6 @@ pub fn Parent.moves_with_warnings(self, warnings: [(Scene, Habit)]) -> List<Move
     if due is some((_, habit)) { :hand_over_with_warning(habit) } else { @next_move(game) }
   })
 }
-
-const picks: [Pick; 3] = [0, 1, 2]
 
 // A whole childhood, each of whose moves is drawn from those that are allowed.
 pub fn random_moves(seed: Int, gives_warnings: Bool = false) -> List<Move> {

@@ -4,7 +4,7 @@ import ../rules/game { Game }
 import ../rules/habits { Habit, Kind, Outcome }
 import ../rules/mind { Verdict }
 import ../rules/past { past_of }
-import ../rules/reasons { Reason }
+import ../rules/reasons { Reason, reason }
 import ../rules/turn { Turn }
 import ./lessons { lesson }
 import ./sayings { saying }
@@ -19,7 +19,7 @@ pub table outcome_label(outcome: Outcome) -> Str {
 // Describes the picture, for someone who can't see it.
 pub fn caption(game: Game) -> Text {
   told = telling(game.scene, past_of(game))
-  if game.stage is :wobbling(turn) | :settled(turn) {
+  if game.current_turn() is some(turn) {
     return "She stands by what was picked: {told.options[turn.pick].label}."
   }
 
@@ -48,13 +48,19 @@ pub fn thinking(game: Game, reason: Reason) -> Text? {
   }
 }
 
+// What she's thinking before you have said anything.
+pub fn why_she_leans(game: Game) -> Text {
+  thinking(game, reason(game.mind, game.scene.options, none))
+    else "It’s nearest to hand, and she has never felt how it turns out."
+}
+
 fn recollection(game: Game, habit: Habit) -> Text? {
   memory = try game.mind.memories.get(habit)
   "She remembers being {memory.age}: “{lesson(habit)}”"
 }
 
 fn when_you_said_it(game: Game) -> Str {
-  pick = if game.stage is :wobbling(turn) | :settled(turn) { turn.pick } else { game.leaning() }
+  pick = game.current_turn()?.pick else game.leaning()
   is_old = game.mind.advice.any(advice => {
     advice.habit == game.scene.options[pick] and advice.age < game.scene.age - 1
   })

@@ -44,6 +44,6 @@ test "whatever her thoughts recall did happen, and when they say it did" {
   var game = Game()
   for move in random_moves(each(0..300), gives_warnings: each(true, false)) {
     _ = game.play(move)
-    if game.stage is :wobbling(turn) | :settled(turn) { expect_true_thought(game, turn) }
+    if game.current_turn() is some(turn) { expect_true_thought(game, turn) }
   }
 }

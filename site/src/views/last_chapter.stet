@@ -2,7 +2,7 @@
 import notices { Notice, Notices }
 import tab
 import ../art/evening { Evening }
-import ../rules/ending { contact, last_day }
+import ../rules/ending { contact, last_day, last_day_turns }
 import ../rules/game { Stage }
 import ../session
 import ../story/endings
@@ -61,7 +61,7 @@ pub view Onlooker() {
 
 // The day so far stays on the page, for anyone who reads more slowly than the clock.
 pub view Diary() {
-  live turns = session.game.turns.filter(turn => turn.scene.chapter == :last)
+  live turns = last_day_turns(session.game)
 
   if not @turns.is_empty() {
     <section class="diary" aria-label="Her day">

@@ -1,14 +1,11 @@
 // What you can do in a scene. Each button is drawn only if the rules allow its move, which is how
 // the menu shrinks.
 import icons { Icon }
-import ../rules/habits { Pick }
+import ../rules/habits { Pick, picks }
 import ../rules/moves { Move }
-import ../rules/reasons { reason }
 import ../session
 import ../story/narration
 import ../story/telling { telling }
-
-const picks: [Pick; 3] = [0, 1, 2]
 
 pub view MoveButton(move: Move, children: view(), ...button) {
   if session.game.allows(move) {
@@ -59,12 +56,7 @@ pub view Menu() {
     }
   </ul>
   <div class="quiet">
-    <p class="thinking">
-      {
-        narration.thinking(@game, reason(@game.mind, @game.scene.options, none))
-          else "It’s nearest to hand, and she has never felt how it turns out."
-      }
-    </p>
+    <p class="thinking">{narration.why_she_leans(@game)}</p>
     <MoveButton move={:stay_quiet} class="quietly"><Icon name={icons.ear}/>"Stay quiet"</MoveButton>
   </div>
 }
