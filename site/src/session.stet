@@ -109,8 +109,10 @@ live store = storage.slot("childhood", Saved {})
 pub live shown = @store.value
 pub live daughter = @shown.daughter
 pub live game = replay(@shown.moves)
-pub live past = past_of(@game)
 pub live can_take_back = @shown.can_take_back()
+
+// The words and the pictures are handed this, and never work it out for themselves.
+pub live past = past_of(@game)
 
 pub fn begin(daughter: Daughter) { @store.change(saved => saved.begin(daughter)) }
 

@@ -1,7 +1,7 @@
 // A scene's illustration: its backdrop and options, with the two of you in front.
 import ../rules/game { Game }
 import ../rules/habits { Outcome }
-import ../rules/past { Past, past_of }
+import ../rules/past { Past }
 import ../rules/plot { Scene }
 import ../rules/turn { Turn }
 import ./first_chapter
@@ -47,7 +47,7 @@ fn your_pose(game: Game) -> Pose {
   if game.is_hers() { :calm } else { :reaching }
 }
 
-pub view Picture(game: Game, description: Str) {
+pub view Picture(game: Game, past: Past, description: Str) {
   live age = game.scene.age
   live turn = game.current_turn()
   live picked = if @turn is some(turn) { Int(turn.pick) } else { -1 }
@@ -59,7 +59,7 @@ pub view Picture(game: Game, description: Str) {
     role="img"
     aria-label={description}
   >
-    <Backdrop scene={game.scene} past={past_of(game)}/>
+    <Backdrop scene={game.scene} past={past}/>
     if game.stage == :deciding {
       <circle class="coral line wish" cx={spot_x(game.leaning())} cy={ground - 58} r="72"/>
     }

@@ -144,7 +144,7 @@ fn pages_of(moves: [Move]) -> List<Page> {
     _ = game.play(move)
   }
 
-  ending = ending_of(game)
+  ending = ending_of(game, past_of(game))
   pages + [Page { title: ending.title, words: ending.words }]
 }
 

@@ -2,7 +2,7 @@
 import ../rules/ending { Day, contact, last_day, trusted_kinds }
 import ../rules/game { Game }
 import ../rules/habits { Kind }
-import ../rules/past { past_of }
+import ../rules/past { Past }
 
 pub table evening(day: Day) -> Str {
   :good => "It has been, on the whole, a good day."
@@ -32,8 +32,8 @@ pub fn listed(kinds: [Kind]) -> Text {
 
 pub data Ending { title: Text, words: Text }
 
-pub fn ending_of(game: Game) -> Ending {
-  food = if past_of(game).cooked_the_rice { "rice" } else { "soup" }
+pub fn ending_of(game: Game, past: Past) -> Ending {
+  food = if past.cooked_the_rice { "rice" } else { "soup" }
   match (contact(game.mind), last_day(game)) {
     (:call, :good) => Ending {
       title: "She Calls",

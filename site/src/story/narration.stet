@@ -3,12 +3,12 @@ import ../rules/custody { Passing }
 import ../rules/game { Game }
 import ../rules/habits { Habit, Kind, Outcome }
 import ../rules/mind { Verdict }
-import ../rules/past { past_of }
+import ../rules/past { Past }
 import ../rules/reasons { Reason, reason }
 import ../rules/turn { Turn }
 import ./lessons { lesson }
 import ./sayings { saying }
-import ./telling { telling }
+import ./telling { account_of, telling }
 
 pub table outcome_label(outcome: Outcome) -> Str {
   :well  => "Went well"
@@ -17,13 +17,12 @@ pub table outcome_label(outcome: Outcome) -> Str {
 }
 
 // Describes the picture, for someone who can't see it.
-pub fn caption(game: Game) -> Text {
-  told = telling(game.scene, past_of(game))
+pub fn caption(game: Game, past: Past) -> Text {
   if game.current_turn() is some(turn) {
-    return "She stands by what was picked: {told.options[turn.pick].label}."
+    return "She stands by what was picked: {account_of(turn, past).label}."
   }
 
-  "{told.title}. She is {game.scene.age}, and has three things to pick from."
+  "{telling(game.scene, past).title}. She is {game.scene.age}, and has three things to pick from."
 }
 
 pub fn who_decided(turn: Turn) -> Text {

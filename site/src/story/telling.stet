@@ -1,6 +1,7 @@
 // The words for each scene.
 import ../rules/past { Past }
 import ../rules/plot { Scene }
+import ../rules/turn { Turn }
 import ./first_chapter
 import ./fourth_chapter
 import ./last_chapter
@@ -18,6 +19,16 @@ pub data Telling {
   question: Text = "",
   options: [Option; 3],
   rescue: Rescue? = none,
+}
+
+// The words for what was picked in one turn. `rescue` is what came of stepping in, if you did.
+pub data Account { title: Text, label: Text, result: Text, rescue: Text? }
+
+pub fn account_of(turn: Turn, past: Past) -> Account {
+  told = telling(turn.scene, past)
+  picked = told.options[turn.pick]
+  rescue = if turn.was_rescued { told.rescue?.result } else { none }
+  Account { title: told.title, label: picked.label, result: picked.result, rescue }
 }
 
 // A scene that recalls an earlier pick has a second wording, for when that pick wasn't made.

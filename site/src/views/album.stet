@@ -9,7 +9,7 @@ import ../session
 import ../story/endings { listed }
 import ../story/narration
 import ../story/sayings { saying }
-import ../story/telling { telling }
+import ../story/telling { account_of }
 import ./questions
 import ./sides { KindIcon }
 import ./tips { Tips }
@@ -122,10 +122,10 @@ fn is_crowded(scene: Scene) -> Bool {
 }
 
 view Mark(turn: Turn) {
-  live told = telling(turn.scene, session.past)
+  live account = account_of(turn, session.past)
   live was_turned = turn.turning() is not none
   live turned = if @was_turned { " Your warning turned her." } else { "" }
-  live summary = "Age {turn.scene.age}: {@told.options[turn.pick].label}. {your_part(turn).label}.{@turned} {narration.outcome_label(turn.outcome())}."
+  live summary = "Age {turn.scene.age}: {@account.label}. {your_part(turn).label}.{@turned} {narration.outcome_label(turn.outcome())}."
 
   <span
     id="mark-{turn.scene.name}"

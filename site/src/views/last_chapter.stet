@@ -8,7 +8,7 @@ import ../session
 import ../story/endings
 import ../story/narration
 import ../story/retelling { retelling }
-import ../story/telling { telling }
+import ../story/telling { account_of, telling }
 
 // How long each stage stays up, which is enough for an unhurried reader.
 pub fn reading_time(stage: Stage) -> Duration {
@@ -68,11 +68,11 @@ pub view Diary() {
       <h2>"Her day"</h2>
       <ol>
         for turn in @turns key turn.scene {
-          told = telling(turn.scene, session.past)
+          account = account_of(turn, session.past)
           <li>
-            <h3>{told.title}</h3>
-            <strong>{told.options[turn.pick].label}</strong>
-            <p>{told.options[turn.pick].result}</p>
+            <h3>{account.title}</h3>
+            <strong>{account.label}</strong>
+            <p>{account.result}</p>
             <small class="outcome-{turn.outcome().name}">
               {narration.outcome_label(turn.outcome())}
             </small>
@@ -96,7 +96,7 @@ pub view LastPage() {
   if @game.allows(:time_passes) { <Timekeeper/> }
   <div class="words last-words" aria-live="polite">
     if @has_decided {
-      ending = endings.ending_of(@game)
+      ending = endings.ending_of(@game, session.past)
       <h2 id="scene-title" tabindex="-1">{ending.title}</h2>
       <p class="prose">{ending.words}</p>
       if retelling(@game) is some(lines) { <p class="prose retelling">{lines}</p> }

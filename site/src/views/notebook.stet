@@ -5,7 +5,7 @@ import ../session
 import ../story/lessons { lesson }
 import ../story/narration
 import ../story/sayings { saying }
-import ../story/telling { telling }
+import ../story/telling { account_of, telling }
 import ./sides { KindIcon }
 
 table verdict_label(verdict: Verdict) -> Str {
@@ -66,7 +66,7 @@ view Warning(habit: Habit) {
       if turning.habit != habit { continue }
       <p class="turning">
         "At {turn.scene.age} it turned her to "
-        <i>{telling(turn.scene, session.past).options[turn.pick].label}</i>
+        <i>{account_of(turn, session.past).label}</i>
         ". That {verdict_label(turning.verdict)}."
       </p>
     }

@@ -5,14 +5,19 @@ import ../rules/habits { Kind }
 import ../rules/turn { Turn }
 import ../session
 import ../story/narration
-import ../story/telling { telling }
+import ../story/telling { account_of, telling }
 import ./last_chapter { Onlooker, Timekeeper }
 import ./menu { Menu, MoveButton, TakeBack }
 
 pub view ScenePage() {
   live scene = session.game.scene
 
-  <Picture key={@scene} game={session.game} description={narration.caption(session.game)}/>
+  <Picture
+    key={@scene}
+    game={session.game}
+    past={session.past}
+    description={narration.caption(session.game, session.past)}
+  />
   <News/>
   if session.game.allows(:time_passes) { <Timekeeper/> }
   <TakeBack/>
@@ -58,11 +63,11 @@ pub view News() {
 }
 
 pub view Result(turn: Turn) {
-  live told = telling(turn.scene, session.past)
+  live account = account_of(turn, session.past)
 
   <div id="result" class="result" tabindex="-1">
     <p class="decided">
-      "{narration.who_decided(turn)}: " <strong>{@told.options[turn.pick].label}</strong>
+      "{narration.who_decided(turn)}: " <strong>{@account.label}</strong>
       <span class="outcome outcome-{turn.outcome().name}">
         {narration.outcome_label(turn.outcome())}
       </span>
@@ -70,8 +75,8 @@ pub view Result(turn: Turn) {
     if turn.reason is some(reason) and narration.thinking(session.game, reason) is some(thought) {
       <p class="thinking">{thought}</p>
     }
-    <p class="prose">{@told.options[turn.pick].result}</p>
-    if turn.was_rescued and @told.rescue is some(rescue) { <p class="prose">{rescue.result}</p> }
+    <p class="prose">{@account.result}</p>
+    if @account.rescue is some(rescue) { <p class="prose">{rescue}</p> }
   </div>
 }
 
