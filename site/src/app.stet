@@ -4,12 +4,15 @@ import ./session { Daughter }
 import ./taps
 import ./views/album { Album }
 import ./views/cover { Cover }
-import ./views/last_chapter { Diary, LastPage, PlainNotices }
+import ./views/diary { Diary }
+import ./views/last_page { LastPage }
 import ./views/masthead { Masthead }
 import ./views/notebook { Notebook }
+import ./views/plain_notices { PlainNotices }
 import ./views/questions { HandoverQuestion }
 import ./views/scene { ScenePage }
-import ./views/sides { Sides, Tokens }
+import ./views/sides { Sides }
+import ./views/tokens { Tokens }
 
 // No childhood is thrown away without a yes.
 claim before session.forget() { dialog.confirm returned true }

@@ -2,7 +2,7 @@
 import ./habits { Kind }
 import ./plot { Scene }
 
-pub const years_sooner_per_choice = 2
+const years_sooner_per_choice = 2
 
 pub type Passing = handed | taken
 pub data Handover { passing: Passing, scene: Scene }

@@ -10,8 +10,8 @@ import ../story/endings { listed }
 import ../story/narration
 import ../story/sayings { saying }
 import ../story/telling { account_of }
+import ./kind_icon { KindIcon }
 import ./questions
-import ./sides { KindIcon }
 import ./tips { Tips }
 
 table Part     | label: Str {

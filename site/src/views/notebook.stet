@@ -6,7 +6,7 @@ import ../story/lessons { lesson }
 import ../story/narration
 import ../story/sayings { saying }
 import ../story/telling { account_of, telling }
-import ./sides { KindIcon }
+import ./kind_icon { KindIcon }
 
 table verdict_label(verdict: Verdict) -> Str {
   :helped  => "counts for you"

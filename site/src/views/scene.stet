@@ -6,8 +6,9 @@ import ../rules/turn { Turn }
 import ../session
 import ../story/narration
 import ../story/telling { account_of, telling }
-import ./last_chapter { Onlooker, Timekeeper }
 import ./menu { Menu, MoveButton, TakeBack }
+import ./onlooker { Onlooker }
+import ./timekeeper { Timekeeper }
 
 pub view ScenePage() {
   live scene = session.game.scene
@@ -48,7 +49,7 @@ pub view ScenePage() {
 }
 
 // Announces each kind that has crossed the page during this scene.
-pub view News() {
+view News() {
   <div class="news" role="status">
     for kind in Kind.all {
       handover = session.game.custody.handover(kind) else continue
@@ -62,7 +63,7 @@ pub view News() {
   </div>
 }
 
-pub view Result(turn: Turn) {
+view Result(turn: Turn) {
   live account = account_of(turn, session.past)
 
   <div id="result" class="result" tabindex="-1">

@@ -5,17 +5,8 @@ import ../rules/habits { Kind }
 import ../rules/mind { Mind }
 import ../session
 import ../story/sayings { saying }
+import ./kind_icon { KindIcon }
 import ./questions
-
-pub view KindIcon(kind: Kind) {
-  match kind {
-    :clothes => <Icon name={icons.shirt}/>
-    :friends => <Icon name={icons.users}/>
-    :routes => <Icon name={icons.signpost}/>
-    :money => <Icon name={icons.piggy_bank}/>
-    :time => <Icon name={icons.alarm_clock}/>
-  }
-}
 
 pub view Sides(name: Str) {
   live custody = session.game.custody
@@ -102,17 +93,4 @@ view Judgment(mind: Mind, kind: Kind) {
       <span class="pip outcome-{outcome.name}"></span>
     }
   </span>
-}
-
-// A narrow screen has the cards below the scene, so these show the crossing above it.
-pub view Tokens() {
-  <div class="tokens" aria-hidden="true">
-    <span>"Yours"</span>
-    <span>"Hers"</span>
-    for place, kind in Kind.all key kind {
-      <div class="token" class.hers={session.game.custody.is_hers(kind)} style.--place="{place}">
-        <KindIcon kind={kind}/>
-      </div>
-    }
-  </div>
 }
