@@ -3,6 +3,7 @@ import icons { Icon }
 import unicode
 import ../art/ride { CoverPicture }
 import ../session { Coloring, Daughter }
+import ./focus_and_scroll { go_to_top_of_scene }
 
 const suggested_name = "Wren"
 
@@ -17,8 +18,7 @@ pub view Cover() {
       coloring: @coloring,
     })
 
-    Window.focus("scene-title")
-    Window.scroll_to("top")
+    go_to_top_of_scene()
   }
 
   <main class="cover sheet coloring-{@coloring.name}">

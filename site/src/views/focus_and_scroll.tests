@@ -1,4 +1,4 @@
-// Where a press leaves the focus and the scroll, and that the last chapter never scrolls by itself.
+// Where a press leaves you, and that the last chapter never scrolls by itself.
 import random
 import test_tabs { BoundingBox, BrowserTab, css, open_tab, wait }
 import ../rules/parents { Parent, is_over }

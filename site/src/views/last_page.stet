@@ -4,12 +4,8 @@ import ../rules/ending { contact, last_day }
 import ../session
 import ../story/endings
 import ../story/retelling { retelling }
+import ./focus_and_scroll { go_to_album }
 import ./timekeeper { Timekeeper }
-
-fn look_back() {
-  Window.scroll_into_view("album")
-  Window.focus("album-title")
-}
 
 pub view LastPage() {
   live game = session.game
@@ -24,7 +20,7 @@ pub view LastPage() {
       <p class="prose">{ending.words}</p>
       if retelling(@game) is some(lines) { <p class="prose retelling">{lines}</p> }
       if @game.stage == :over {
-        <button type="button" class="quietly" on.click={look_back()}>"Look back"</button>
+        <button type="button" class="quietly" on.click={go_to_album()}>"Look back"</button>
       }
     } else {
       <h2 id="scene-title" tabindex="-1">"Ten at Night"</h2>

@@ -6,6 +6,7 @@ import ../rules/moves { Move }
 import ../session
 import ../story/narration
 import ../story/telling { telling }
+import ./focus_and_scroll { go_to_story, read_on_after }
 
 pub view MoveButton(move: Move, children: view(), ...button) {
   if session.game.allows(move) {
@@ -15,17 +16,7 @@ pub view MoveButton(move: Move, children: view(), ...button) {
 
 fn play_and_read_on(move: Move) {
   session.play(move)
-  focus_on_story()
-  if move == :turn_page {
-    Window.scroll_to("top")
-  } else if session.can_take_back {
-    Window.scroll_into_view("take-back")
-  }
-}
-
-// The focus never lands on a button, so a second Enter presses nothing.
-fn focus_on_story() {
-  Window.focus(if session.game.stage == :deciding { "scene-title" } else { "result" })
+  read_on_after(move)
 }
 
 pub view TakeBack() {
@@ -40,7 +31,7 @@ pub view TakeBack() {
 
 fn take_back() {
   session.take_back()
-  focus_on_story()
+  go_to_story()
 }
 
 pub view Menu() {

@@ -3,6 +3,7 @@ import widgets/dialog
 import ../rules/habits { Kind }
 import ../rules/moves { Move }
 import ../session
+import ./focus_and_scroll { go_to_cover, go_to_top_of_scene }
 import ./handover { Handover }
 
 pub type Question = hand_over(Kind) | start_over
@@ -10,6 +11,9 @@ pub type Question = hand_over(Kind) | start_over
 // The kind that you're being asked about handing over.
 var leaving: Kind? = none
 
+// The two questions have different shapes on purpose. Starting over is a yes or a no, and is
+// awaited here so that app.stet can prove that no childhood is forgotten without a yes. A handover
+// has a list of warnings, which `dialog.confirm` can't show, so a var keeps its own dialog up.
 pub action ask(question: Question) {
   skip if running
 
@@ -36,8 +40,7 @@ pub view HandoverQuestion() {
 fn let_go(move: Move) {
   @leaving = none
   session.play(move)
-  Window.focus("scene-title")
-  Window.scroll_to("top")
+  go_to_top_of_scene()
 }
 
 fn ask_to_start_over() {
@@ -50,6 +53,6 @@ fn ask_to_start_over() {
   )
   if is_sure {
     session.forget()
-    Window.scroll_to("top")
+    go_to_cover()
   }
 }
