@@ -5,6 +5,15 @@ import ./test_helpers/playing { hand_over, open_book, stay_quiet, stay_quiet_unt
 
 with test_tabs
 
+test "the example in README.md runs as it's shown" {
+  tab = open_book()
+  tab.click("Advise: Two odd wool socks")
+  expect tab.is_visible("She learns: “Dress for the day I’m going to have.”")
+  expect tab.is_visible("Your advice helped. On balance, she would ask you about clothes.")
+  tab.click("Turn the page")
+  expect tab.texts(css("#scene-title")) == ["Three Ways to the Park"]
+}
+
 test "you can hand everything over in the first scene, and she rides on without you" {
   tab = open_book()
   for kind in reverse Kind.all { hand_over(tab, kind.name) }
